@@ -1,0 +1,25 @@
+// Who is calling, and which rows they may reach. A statement takes each table from one of these
+// functions, so a handler can't use a table without a caller who may.
+import json { Json }
+import sql
+import server/http
+import server/row_ids
+import server/tables
+
+// In order of rank, since the library knows a role by its number. An admin is a registrar who can
+// also manage other registrars' accounts.
+pub type Role = courier | registrar | admin
+pub Role is Json
+
+// A registrar or an admin.
+pub type Registrar = http.Staff<Text>
+
+pub type Places {}
+Places is tables.Shared { name = "place" }
+
+pub Places is row_ids.Table {
+  Key = Int
+  fn column() -> row_ids.Column { Places.whole().ids_in("id") }
+}
+
+pub fn places(_: Registrar) -> sql.Writable<Places, sql.Everyone> { Places.rows() }

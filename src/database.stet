@@ -1,0 +1,33 @@
+// The tables, and the settings of the accounts that are kept beside them.
+import server/db
+import server/idempotency_sql
+import server/members
+import server/members_sql
+import server/session_sql
+
+// Desks are shared and couriers' devices travel, so a session doesn't last long.
+pub const accounts = members_sql.Accounts {
+  options: members.Options { lifetime: 24h * 7, idle_timeout: 12h },
+}
+
+pub type Migrations {}
+
+// At startup the server runs any of these that it hasn't run before. To change a table, add a step
+// at the end, and never edit one that has run.
+pub Migrations is db.Schema {
+  steps = [
+    db.app_id("fa732d8b4691c74f"),
+    idempotency_sql.create_table,
+    members_sql.create_table,
+    session_sql.create_table,
+    db.step(
+      "create_place",
+      """
+        create table place (
+          id bigserial primary key,
+          name text not null unique,
+          kind text not null check (kind in ('gallery', 'storage', 'lab', 'loan')))
+        """,
+    ),
+  ]
+}

@@ -1,0 +1,27 @@
+// The places where a piece can be: rooms of the gallery, and the institutions that borrow from it.
+import error
+import json { Json }
+import sql { Row }
+import server/db { Tx }
+import server/http { Created }
+import server/row_ids { Id }
+import server/verbs { Verbs }
+import ./access { Places, Registrar }
+import ./fields { Name }
+
+pub fn add_routes(edit router: http.Router<Text>) { router.change("POST /places", add_place) }
+
+pub type Kind = gallery | storage | lab | loan
+pub Kind is Json, Row
+
+pub data Place is Json, Row { id: Id<Places>, name: Text, kind: Kind }
+
+data NewPlace is Json { name: Name, kind: Kind }
+
+fn add_place(registrar: Registrar, edit tx: Tx, new: NewPlace) -> Created<Place> {
+  added = tx.execute_one<Place>("""
+    insert into {access.places(registrar)} (name, kind) values ({new.name}, {new.kind})
+    on conflict (name) do nothing returning *
+    """)
+  Created(added else fail error.conflict("another place has that name", code: "taken"))
+}

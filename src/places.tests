@@ -1,0 +1,17 @@
+import keys { KeyChecks }
+import server/scenarios { anonymous }
+import ./scenes { log_in, with_server }
+
+with scenarios
+with Keys, KeyChecks = scenes.fake_keys()
+
+test "a place needs a name of its own and a known kind" {
+  with_server(() => {
+    admin = log_in("admin")
+    expect anonymous().post("/places", `{"name":"Vault","kind":"storage"}`).status() == 401
+    expect admin.post("/places", `{"name":"Vault","kind":"storage"}`).status() == 201
+    expect admin.post("/places", `{"name":"Vault","kind":"lab"}`).text_at("code") == "taken"
+    expect admin.post("/places", `{"name":" ","kind":"lab"}`).status() == 400
+    expect admin.post("/places", `{"name":"Roof","kind":"roof"}`).status() == 400
+  })
+}

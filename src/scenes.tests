@@ -1,0 +1,31 @@
+// Helpers for tests that run the real server beside an empty database, on a simulated network and
+// clock. The clock starts on 2027-03-01, just after 09:00 UTC.
+import json
+import keys { FakeKeys }
+import server/db { Schema }
+import server/scenarios { Reply, TestClient, anonymous, as_user }
+import server/test_db
+import ./database
+import ./main
+
+pub fn password_of(name: Str) -> Text { "the password of {name}" }
+
+// The test database accepts any client, so its password is empty.
+pub fn fake_keys() -> FakeKeys { FakeKeys.with_keys([("DATABASE_URL", "".bytes)]) }
+
+pub fn with_server(scene: fn()) {
+  settings = ["ADMIN_NAME=admin", "ADMIN_PASSWORD=the password of admin"]
+  test_db.run(main.main, database.Migrations.steps, settings: settings, scene)
+}
+
+pub fn try_log_in(name: Str, password: Str) -> Reply {
+  anonymous().post("/login", json.object().put("name", name).put("password", password).finish())
+}
+
+pub fn log_in(name: Str) -> TestClient {
+  as_user(name).with_login(try_log_in(name, password_of(name)))
+}
+
+pub fn add_place(client: TestClient, name: Str, kind: Str = "gallery") -> Int {
+  client.post("/places", json.object().put("name", name).put("kind", kind).finish()).int_at("id")
+}
