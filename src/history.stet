@@ -18,6 +18,8 @@ pub data Stay is Row {
 pub data History { stays: Map<Int, Stay> = Map() }
 
 pub type Refusal =
+  | no_time(Int)           // This stay would end before it began, or as it began.
+  | two_places(Int, Int)   // These two stays would overlap.
   | already_there(Int)     // A move is to the place of this open stay.
   | before_last_move(Int)  // A move isn't after all that this stay records.
 
@@ -90,4 +92,61 @@ pub fn History.record_move(edit self, id: Int, next: Stay) {
   }
 
   @stays[id] = next
+}
+
+// ## Correcting the past
+
+// Returns what's wrong with the history, if anything is. Sorting keeps this quick for a long one.
+pub fn History.fault(self) -> Refusal? {
+  claim (result is none) == is_sound(self)
+
+  in_order = @stays.entry_list().sorted_by(entry => entry.value.arrived_at)
+  for at, entry in in_order {
+    invariant every i in 0..at {
+      contains(in_order[i].value, in_order[i].value.arrived_at) and every j in 0..i {
+        in_order[j].value.left_at is some(left) and left <= in_order[i].value.arrived_at
+      }
+    }
+
+    if entry.value.has_ended_by(entry.value.arrived_at) { return :no_time(entry.key) }
+    if at > 0 and not in_order[at - 1].value.has_ended_by(entry.value.arrived_at) {
+      return :two_places(in_order[at - 1].key, entry.key)
+    }
+  }
+
+  none
+}
+
+fn Stay.has_ended_by(self, instant: Moment) -> Bool { @left_at is some(left) and left <= instant }
+
+// What each stay that a correction names is to become. None removes it.
+pub type Changes = Map<Int, Stay?>
+
+// Returns the history as it would be after these changes, whether or not that's sound.
+fn History.changed_by(self, changes: Changes) -> History {
+  claim every id: Int {
+    result.stays.get(id) == if changes.get(id) is some(change) { change } else { @stays.get(id) }
+  }
+
+  var stays = copy @stays
+  for id, change in changes {
+    match change {
+      some(stay) => stays[id] = stay
+      none => _ = stays.swap_remove(id)
+    }
+  }
+
+  History { stays }
+}
+
+// Makes all of the changes or none. They're judged together, since correcting the time of one move
+// changes both the stay that it ended and the one that it began.
+pub fn History.correct(edit self, changes: Changes) {
+  claim succeeds == is_sound((old self).changed_by(changes))
+  claim if succeeds { is_sound(self) and self == (old self).changed_by(changes) }
+  claim if fails { identical(self, old self) }
+
+  corrected = @changed_by(changes)
+  if corrected.fault() is some(refusal) { fail refusal }
+  self = corrected
 }
