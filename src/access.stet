@@ -23,3 +23,13 @@ pub Places is row_ids.Table {
 }
 
 pub fn places(_: Registrar) -> sql.Writable<Places, sql.Everyone> { Places.rows() }
+
+pub type Pieces {}
+Pieces is tables.Shared { name = "piece" }
+
+pub Pieces is row_ids.Table {
+  Key = Int
+  fn column() -> row_ids.Column { Pieces.whole().ids_in("id") }
+}
+
+pub fn pieces(_: Registrar) -> sql.Writable<Pieces, sql.Everyone> { Pieces.rows() }

@@ -29,5 +29,14 @@ pub Migrations is db.Schema {
           kind text not null check (kind in ('gallery', 'storage', 'lab', 'loan')))
         """,
     ),
+    db.step(
+      "create_piece",
+      """
+        create table piece (
+          id bigserial primary key,
+          accession_number text not null unique,
+          title text not null)
+        """,
+    ),
   ]
 }

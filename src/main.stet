@@ -14,11 +14,13 @@ import server/session_sql
 import ./access { Role }
 import ./accounts
 import ./database
+import ./pieces
 import ./places
 
 fn add_routes(edit router: http.Router<Text>) {
   accounts.add_routes(edit router)
   places.add_routes(edit router)
+  pieces.add_routes(edit router)
   router.health("/healthz", () => true)
 }
 

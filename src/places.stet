@@ -2,14 +2,17 @@
 import error
 import json { Json }
 import sql { Row }
-import server/db { Tx }
+import server/db { Page, Tx }
 import server/http { Created }
 import server/row_ids { Id }
 import server/verbs { Verbs }
 import ./access { Places, Registrar }
-import ./fields { Name }
+import ./fields { Name, Paging }
 
-pub fn add_routes(edit router: http.Router<Text>) { router.change("POST /places", add_place) }
+pub fn add_routes(edit router: http.Router<Text>) {
+  router.change("POST /places", add_place)
+  router.read("GET /places", list_places)
+}
 
 pub type Kind = gallery | storage | lab | loan
 pub Kind is Json, Row
@@ -24,4 +27,8 @@ fn add_place(registrar: Registrar, edit tx: Tx, new: NewPlace) -> Created<Place>
     on conflict (name) do nothing returning *
     """)
   Created(added else fail error.conflict("another place has that name", code: "taken"))
+}
+
+fn list_places(registrar: Registrar, paging: Paging) -> Page<Place> {
+  db.page<Place>(access.places(registrar), "id", paging.page())
 }

@@ -15,3 +15,13 @@ test "a place needs a name of its own and a known kind" {
     expect admin.post("/places", `{"name":"Roof","kind":"roof"}`).status() == 400
   })
 }
+
+test "places are listed a page at a time" {
+  with_server(() => {
+    admin = log_in("admin")
+    for name in ["East", "West", "North"] { _ = scenes.add_place(admin, name) }
+    first = admin.get("/places?limit=2")
+    expect first.int_at("items.size") == 2
+    expect admin.get("/places?after={first.text_at("next")}").text_at("items.0.name") == "North"
+  })
+}

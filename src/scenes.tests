@@ -29,3 +29,8 @@ pub fn log_in(name: Str) -> TestClient {
 pub fn add_place(client: TestClient, name: Str, kind: Str = "gallery") -> Int {
   client.post("/places", json.object().put("name", name).put("kind", kind).finish()).int_at("id")
 }
+
+pub fn add_piece(client: TestClient, number: Str) -> Int {
+  body = json.object().put("accession_number", number).put("title", "Study {number}").finish()
+  client.post("/pieces", body).int_at("id")
+}
