@@ -2,7 +2,10 @@
 // functions, so a handler can't use a table without a caller who may.
 import json { Json }
 import sql
+import server/db { Tx }
 import server/http
+import server/members_sql
+import server/row
 import server/row_ids
 import server/tables
 
@@ -33,3 +36,18 @@ pub Pieces is row_ids.Table {
 }
 
 pub fn pieces(_: Registrar) -> sql.Writable<Pieces, sql.Everyone> { Pieces.rows() }
+
+pub type Stays {}
+Stays is tables.Shared { name = "stay" }
+
+pub Stays is row_ids.Table {
+  Key = Int
+  fn column() -> row_ids.Column { Stays.whole().ids_in("id") }
+}
+
+// An account keeps its name for good, so a record can be signed with it.
+pub fn name_of(edit tx: Tx, account_id: Str) -> Text {
+  row.required(
+    tx.one<Text>("select name from {members_sql.member_names()} where id = {account_id}")
+  )
+}

@@ -1,5 +1,6 @@
 // The tables, and the settings of the accounts that are kept beside them.
 import server/db
+import server/db_group
 import server/idempotency_sql
 import server/members
 import server/members_sql
@@ -36,6 +37,29 @@ pub Migrations is db.Schema {
           id bigserial primary key,
           accession_number text not null unique,
           title text not null)
+        """,
+    ),
+    db_group.create_table,
+    // The exclusion constraint also covers other programs' writes. It waits for the commit, since a
+    // change updates its rows one at a time. It compares piece_id as a range, so that it needs no
+    // extension.
+    db.step(
+      "create_stay",
+      """
+        create table stay (
+          id bigserial primary key,
+          piece_id bigint not null references piece,
+          place_id bigint not null references place,
+          arrived_at timestamptz not null,
+          left_at timestamptz check (left_at > arrived_at),
+          moved_by text not null,
+          recorded_by text not null,
+          note text not null,
+          constraint stays_never_overlap exclude using gist (
+            int8range(piece_id, piece_id, '[]') with &&, tstzrange(arrived_at, left_at) with &&)
+            deferrable initially deferred);
+        create index stay_by_piece on stay (piece_id, arrived_at);
+        create index stay_by_place on stay (place_id, arrived_at)
         """,
     ),
   ]

@@ -14,6 +14,7 @@ import server/session_sql
 import ./access { Role }
 import ./accounts
 import ./database
+import ./moves
 import ./pieces
 import ./places
 
@@ -21,6 +22,7 @@ fn add_routes(edit router: http.Router<Text>) {
   accounts.add_routes(edit router)
   places.add_routes(edit router)
   pieces.add_routes(edit router)
+  moves.add_routes(edit router)
   router.health("/healthz", () => true)
 }
 

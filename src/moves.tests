@@ -1,0 +1,73 @@
+import error
+import keys { KeyChecks }
+import tasks
+import server/scenarios
+import server/test_db
+import ./scenes { day, move, with_gallery }
+
+with scenarios
+with Keys, KeyChecks = scenes.fake_keys()
+
+fn stored_stays() -> List<List<Text?>> { test_db.rows("select * from stay order by id") }
+
+test "a move ends the last stay, and says who made it and who recorded it" {
+  with_gallery(g => {
+    body = json.object()
+      .put("place_id", g.vault)
+      .put("at", "2020-01-01T10:30:00+01:00")
+      .put("moved_by", "Émile")
+      .put("note", "Crate 7")
+    first = g.desk.post("/pieces/{g.piece}/moves", body.finish())
+    expect first.status() == 201 and first.text_at("arrived_at") == "2020-01-01T09:30:00.000Z"
+    expect first.text_at("moved_by") == "Émile" and first.text_at("recorded_by") == "admin"
+    expect first.text_at("note") == "Crate 7" and first.json_at("left_at") == "null"
+
+    second = g.desk.post("/pieces/{g.piece}/moves", json.object().put("place_id", g.hall).finish())
+    expect second.is_time_near("arrived_at", 0s) and second.text_at("moved_by") == "admin"
+    expect test_db.rows("select id from stay where left_at is null") == [["{second.int_at("id")}"]]
+  })
+}
+
+test "a move that's refused changes nothing" {
+  with_gallery(g => {
+    expect move(g.desk, g.piece, g.vault, day(10)).status() == 201
+    before = stored_stays()
+
+    expect move(g.desk, g.piece, g.hall, day(9)).text_at("code") == "before_last_move"
+    expect move(g.desk, g.piece, g.hall, day(10)).text_at("code") == "before_last_move"
+    expect move(g.desk, g.piece, g.vault, day(11)).text_at("code") == "already_there"
+    expect move(g.desk, g.piece, g.hall, Clock.now() + 1m).text_at("field") == "at"
+    expect move(g.desk, g.piece, 999, day(11)).text_at("field") == "place_id"
+    expect move(g.desk, 999, g.hall, day(11)).status() == 404
+    expect stored_stays() == before
+  })
+}
+
+test "of three desks that move a piece at the same instant, one succeeds" {
+  with_gallery(g => {
+    rooms = [g.hall, g.vault, g.lab]
+    statuses = tasks.map_index(3, i => move(g.desk, g.piece, rooms[i], day(1)).status())
+    expect statuses.sorted() == [201, 409, 409] and stored_stays().size == 1
+  })
+}
+
+test "a retry doesn't move a piece twice, even if a reply is lost" {
+  with_gallery(g => {
+    desk = g.desk.with_header("idempotency-key", "form 17")
+    _ = simulate(only: [:lost_reply], () => move(desk, g.piece, g.hall, day(1)))
+    expect move(desk, g.piece, g.hall, day(1)).status() == 201
+    expect stored_stays().size == 1
+  })
+}
+
+test "the database itself refuses a second place" {
+  with_gallery(g => {
+    _ = move(g.desk, g.piece, g.hall, day(1))
+    with db.Pool = db.new_pool(), db.Db = test_db.of_scene() {
+      expect db.execute("""
+        insert into stay (piece_id, place_id, arrived_at, left_at, moved_by, recorded_by, note)
+        values ({g.piece}, {g.lab}, {day(2)}, {day(3)}, 'x', 'x', '')
+        """) fails error.Error { cause: :duplicate("stays_never_overlap"), .. }
+    }
+  })
+}
