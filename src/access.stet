@@ -45,6 +45,9 @@ pub Stays is row_ids.Table {
   fn column() -> row_ids.Column { Stays.whole().ids_in("id") }
 }
 
+// These can only be read. stays.stet makes every change.
+pub fn stays(_: Registrar) -> sql.Rows<Stays> { Stays.rows().read_only() }
+
 // An account keeps its name for good, so a record can be signed with it.
 pub fn name_of(edit tx: Tx, account_id: Str) -> Text {
   row.required(

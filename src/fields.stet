@@ -9,6 +9,11 @@ pub type Name = Text
 
 pub type Note = Text where it.char_count() <= 4_000, "can't be over 4,000 characters"
 
+// A time that RFC 3339 can write in UTC. A Moment can be much earlier than Postgres allows.
+pub type Instant = Moment
+  where -62_167_219_200_000_000 <= it.micros() < 253_402_300_800_000_000,
+    "has to be in the years 0 to 9999"
+
 // Reads a list's `after` and `limit` from the query string.
 pub type Paging = owned.Wanted<200>
 

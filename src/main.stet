@@ -17,12 +17,14 @@ import ./database
 import ./moves
 import ./pieces
 import ./places
+import ./whereabouts
 
 fn add_routes(edit router: http.Router<Text>) {
   accounts.add_routes(edit router)
   places.add_routes(edit router)
   pieces.add_routes(edit router)
   moves.add_routes(edit router)
+  whereabouts.add_routes(edit router)
   router.health("/healthz", () => true)
 }
 

@@ -4,7 +4,7 @@ import server/db { Tx }
 import server/http { Created }
 import server/verbs { Verbs }
 import ./access { Registrar }
-import ./fields { Name, Note }
+import ./fields { Instant, Name, Note }
 import ./history { Stay }
 import ./pieces
 import ./places
@@ -15,7 +15,7 @@ pub fn add_routes(edit router: http.Router<Text>) {
 }
 
 // If they're left out, `at` is now, and `moved_by` is the caller.
-data NewMove is Json { place_id: Int, at: Moment? = none, moved_by: Name? = none, note: Note = "" }
+data NewMove is Json { place_id: Int, at: Instant? = none, moved_by: Name? = none, note: Note = "" }
 
 fn record_move(registrar: Registrar, edit tx: Tx, id: Int, new: NewMove) -> Created<StayView> {
   _ = pieces.find(registrar, edit tx, id)

@@ -59,3 +59,17 @@ pub fn move(client: TestClient, piece: Int, place: Int, at: Moment) -> Reply {
   body = json.object().put("place_id", place).put("at", at).finish()
   client.post("/pieces/{piece}/moves", body)
 }
+
+pub fn place_at(client: TestClient, piece: Int, at: Moment) -> Int? {
+  reply = client.get("/pieces/{piece}/location?at={at}")
+  if reply.json_at("stay") == "null" { none } else { reply.int_at("place.id") }
+}
+
+pub fn pieces_in(client: TestClient, place: Int, at: Moment) -> List<Int> {
+  listed(client.get("/places/{place}/contents?at={at}"), "piece_id")
+}
+
+// Returns one field of each of a page's items.
+pub fn listed(page: Reply, field: Str) -> List<Int> {
+  List.filled_by(page.int_at("items.size"), i => page.int_at("items.{i}.{field}"))
+}
