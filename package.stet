@@ -8,3 +8,6 @@ limits src/main.stet
   // One file says which rows a statement can reach. Plain SQL can reach any.
   only src/access may use server/tables
   only src/stays may use db.unchecked  // for the key of a piece's group of stays
+
+  // A correction is made only by the module that keeps a record of it.
+  only src/corrections may use src/stays.correct

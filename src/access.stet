@@ -54,3 +54,13 @@ pub fn name_of(edit tx: Tx, account_id: Str) -> Text {
     tx.one<Text>("select name from {members_sql.member_names()} where id = {account_id}")
   )
 }
+
+pub type Corrections {}
+Corrections is tables.Shared { name = "correction" }
+
+pub Corrections is row_ids.Table {
+  Key = Int
+  fn column() -> row_ids.Column { Corrections.whole().ids_in("id") }
+}
+
+pub fn corrections(_: Registrar) -> sql.Writable<Corrections, sql.Everyone> { Corrections.rows() }

@@ -1,6 +1,7 @@
 // The tables, and the settings of the accounts that are kept beside them.
 import server/db
 import server/db_group
+import server/db_rules
 import server/idempotency_sql
 import server/members
 import server/members_sql
@@ -62,5 +63,20 @@ pub Migrations is db.Schema {
         create index stay_by_place on stay (place_id, arrived_at)
         """,
     ),
+    db.step(
+      "create_correction",
+      """
+        create table correction (
+          id bigserial primary key,
+          piece_id bigint not null references piece,
+          reason text not null,
+          corrected_by text not null,
+          corrected_at timestamptz not null,
+          stays jsonb not null);
+        create index correction_by_piece on correction (piece_id, id)
+        """,
+    ),
+    db_rules.on_update("correction_is_final", "correction", "false"),
+    db_rules.on_delete("correction_is_kept", "correction", "false"),
   ]
 }

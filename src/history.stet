@@ -18,8 +18,8 @@ pub data Stay is Row {
 pub data History { stays: Map<Int, Stay> = Map() }
 
 pub type Refusal =
-  | no_time(Int)           // This stay would end before it began, or as it began.
-  | two_places(Int, Int)   // These two stays would overlap.
+  | no_time(Moment)        // The stay that begins then would end before it began, or as it began.
+  | two_places(Moment)     // Two stays would contain this instant.
   | already_there(Int)     // A move is to the place of this open stay.
   | before_last_move(Int)  // A move isn't after all that this stay records.
 
@@ -108,9 +108,9 @@ pub fn History.fault(self) -> Refusal? {
       }
     }
 
-    if entry.value.has_ended_by(entry.value.arrived_at) { return :no_time(entry.key) }
+    if entry.value.has_ended_by(entry.value.arrived_at) { return :no_time(entry.value.arrived_at) }
     if at > 0 and not in_order[at - 1].value.has_ended_by(entry.value.arrived_at) {
-      return :two_places(in_order[at - 1].key, entry.key)
+      return :two_places(entry.value.arrived_at)
     }
   }
 

@@ -39,8 +39,9 @@ fn changes_of(pairs: [(Int, Stay?)]) -> Changes { Map.of_pairs(pairs) }
 
 test "the time of a move is corrected on both of its sides at once" {
   var history = two_rooms()
-  expect history.correct(changes_of([(2, stay(20, 4))])) fails Refusal.two_places(1, 2)
+  expect history.correct(changes_of([(2, stay(20, 4))])) fails Refusal.two_places(_)
   expect history == two_rooms()
+  expect history.changed_by(changes_of([(2, stay(20, 4))])).fault() == :two_places(hour(4))
 
   history.correct(changes_of([(1, stay(10, 0, 4)), (2, stay(20, 4))]))
   expect history == history_of([(1, stay(10, 0, 4)), (2, stay(20, 4))])
@@ -54,7 +55,7 @@ test "a correction can remove a stay, and reopen the one before it" {
 
 test "a stay can't end before it begins, or as it does" {
   var history = two_rooms()
-  expect history.correct(changes_of([(1, stay(10, 0, each(-1, 0)))])) fails Refusal.no_time(1)
+  expect history.correct(changes_of([(1, stay(10, 0, each(-1, 0)))])) fails Refusal.no_time(_)
 }
 
 // This tries ties, unsorted stays and several open ones, and counts the places hour by hour.

@@ -13,6 +13,7 @@ import server/session
 import server/session_sql
 import ./access { Role }
 import ./accounts
+import ./corrections
 import ./database
 import ./moves
 import ./pieces
@@ -25,6 +26,7 @@ fn add_routes(edit router: http.Router<Text>) {
   pieces.add_routes(edit router)
   moves.add_routes(edit router)
   whereabouts.add_routes(edit router)
+  corrections.add_routes(edit router)
   router.health("/healthz", () => true)
 }
 

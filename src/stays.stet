@@ -6,8 +6,8 @@ import sql { Row }
 import server/db { Tx }
 import server/db_group
 import server/row_ids { Id }
-import ./access { Stays }
-import ./history { History, Refusal, Stay }
+import ./access { Registrar, Stays }
+import ./history { Changes, History, Refusal, Stay }
 
 // A stay as replies show it.
 pub data StayView is Row {
@@ -45,13 +45,42 @@ pub fn record_move(edit tx: Tx, piece_id: Int, next: Stay) -> StayView {
   view_of(piece_id, id, next)
 }
 
-fn update(edit tx: Tx, piece_id: Int, change: pure fn(edit History) fails Refusal | error.Error) {
+// The stays that a correction named, as they were and as it left them. It's saved as JSON.
+pub data Difference { before: List<StayView>, after: List<StayView> }
+pub Difference is Json { is_saved = true }
+
+// `changes_to` is given the history as it is once it's locked.
+pub fn correct(
+  _: Registrar,
+  edit tx: Tx,
+  piece_id: Int,
+  changes_to: pure fn(History) -> Changes fails error.Error,
+) -> Difference {
+  update(edit tx, piece_id, stored => {
+    changes = changes_to(stored)
+    before = views_of(piece_id, stored, changes.keys())
+    stored.correct(changes)
+    Difference { before, after: views_of(piece_id, stored, changes.keys()) }
+  })
+}
+
+// Returns those of the stays that the history has, in order of time.
+fn views_of(piece_id: Int, stored: History, ids: [Int]) -> List<StayView> {
+  views = ids.filter_map(id => view_of(piece_id, id, try stored.stays.get(id)))
+  views.sorted_by(view => view.arrived_at)
+}
+
+type Change<T> = pure fn(edit History) -> T fails Refusal | error.Error
+
+fn update<T: Owned>(edit tx: Tx, piece_id: Int, change: Change<T>) -> T {
   key = db_group.key(["{piece_id}"])
-  _ = db_group.update(edit tx, key, History {}, declare_tables, is_valid, stored => {
+  (answer, _) = db_group.update(edit tx, key, History {}, declare_tables, is_valid, stored => {
     keep_sound(edit stored, change)
   }) catch Refusal(refusal) {
     fail error_for(refusal)
   }
+
+  answer
 }
 
 fn declare_tables(edit stored: History, edit tables: db_group.Tables) {
@@ -61,7 +90,7 @@ fn declare_tables(edit stored: History, edit tables: db_group.Tables) {
 fn is_valid(stored: History) -> Bool { stored.fault() is none }
 
 // This is proved for each change that the program passes, including any that's added later.
-fn keep_sound(edit stored: History, change: pure fn(edit History) fails Refusal | error.Error) {
+fn keep_sound<T: Owned>(edit stored: History, change: Change<T>) -> T {
   claim if succeeds and history.is_sound(old stored) { history.is_sound(stored) }
 
   change(edit stored)
@@ -69,11 +98,10 @@ fn keep_sound(edit stored: History, change: pure fn(edit History) fails Refusal 
 
 fn error_for(refusal: Refusal) -> error.Error {
   match refusal {
-    :no_time(id) => error.conflict("stay {id} has to end after it begins", code: "no_time")
-    :two_places(first, second) => error.conflict(
-      "the piece would be in two places, since stays {first} and {second} would overlap",
-      code: "two_places",
-    )
+    :no_time(start) =>
+      error.conflict("the stay from {start} has to end after it begins", code: "no_time")
+    :two_places(instant) =>
+      error.conflict("the piece would be in two places at {instant}", code: "two_places")
     :already_there(id) =>
       error.conflict("the piece is already there, in stay {id}", code: "already_there")
     :before_last_move(id) => error.conflict(

@@ -1,0 +1,128 @@
+import keys { KeyChecks }
+import tasks
+import server/scenarios { Reply, TestClient }
+import server/test_db
+import ./scenes { Gallery, day, move, place_at, with_gallery }
+
+with scenarios
+with Keys, KeyChecks = scenes.fake_keys()
+
+// The piece is in the vault from day 1, which is stay 1, and the hall from day 10, which is stay 2.
+fn with_two_stays(scene: fn(Gallery)) {
+  with_gallery(g => {
+    expect move(g.desk, g.piece, g.vault, day(1)).int_at("id") == 1
+    expect move(g.desk, g.piece, g.hall, day(10)).int_at("id") == 2
+    scene(g)
+  })
+}
+
+// `edits` is the rest of the body, with ' for each quote and <…> for each inner object.
+fn send(client: TestClient, piece: Int, edits: Str) -> Reply {
+  members = edits.replace("'", `"`).replace("<", `{`).replace(">", `}`)
+  client.post("/pieces/{piece}/corrections", `{"reason":"Late form",` + members + `}`)
+}
+
+fn addition(place: Int, from: Moment, to: Moment) -> Text {
+  "<'place_id':{place},'arrived_at':'{from}','left_at':'{to}'>"
+}
+
+fn everything_stored() -> List<List<Text?>> {
+  test_db.rows("select * from stay order by id") + test_db.rows("select * from correction")
+}
+
+test "a late form puts a visit to the lab in the middle of a stay" {
+  with_two_stays(g => {
+    added = [addition(g.lab, day(3), day(5)), addition(g.vault, day(5), day(10))].join(",")
+    reply = send(g.desk, g.piece, "'amend':[<'id':1,'left_at':'{day(3)}'>],'add':[{added}]")
+    expect reply.status() == 201
+
+    expected = [(2, g.vault), (3, g.lab), (4, g.lab), (5, g.vault), (9, g.vault), (10, g.hall)]
+    for (n, place) in expected { expect place_at(g.desk, g.piece, day(n)) == place }
+
+    kept = g.desk.get("/pieces/{g.piece}/corrections")
+    expect kept.json_at("items.0") == reply.body
+    expect reply.text_at("corrected_by") == "admin" and reply.text_at("reason") == "Late form"
+    expect reply.int_at("stays.before.size") == 1 and reply.int_at("stays.after.size") == 3
+    expect reply.text_at("stays.before.0.left_at") == "{day(10)}"
+    expect reply.text_at("stays.after.0.left_at") == "{day(3)}"
+  })
+}
+
+test "a move's time can be corrected in either direction" {
+  at = day(each(7, 13))
+  with_two_stays(g => {
+    edits = "'amend':[<'id':1,'left_at':'{at}'>,<'id':2,'arrived_at':'{at}'>]"
+    expect send(g.desk, g.piece, edits).status() == 201
+    expect place_at(g.desk, g.piece, at - 1us) == g.vault
+      and place_at(g.desk, g.piece, at) == g.hall
+  })
+}
+
+test "an amendment changes only the fields that it gives" {
+  with_two_stays(g => {
+    reply =
+      send(g.desk, g.piece, "'amend':[<'id':1,'place_id':{g.lab},'moved_by':'Bo','note':'Torn'>]")
+    expected = reply.json_at("stays.before.0")
+      .replace("\"place_id\":{g.vault}", "\"place_id\":{g.lab}")
+      .replace(`"moved_by":"admin"`, `"moved_by":"Bo"`)
+      .replace(`"note":""`, `"note":"Torn"`)
+    expect g.desk.get("/pieces/{g.piece}/stays").json_at("items.0") == expected
+  })
+}
+
+test "a removed stay leaves a gap, until the one before it is reopened" {
+  with_two_stays(g => {
+    desk = g.desk.with_header("idempotency-key", "form 9")
+    first = send(desk, g.piece, "'remove':[2]")
+    expect first.status() == 201 and send(desk, g.piece, "'remove':[2]").body == first.body
+    expect place_at(g.desk, g.piece, day(11)) is none
+
+    expect send(g.desk, g.piece, "'amend':[<'id':1,'left_at':null>]").status() == 201
+    expect place_at(g.desk, g.piece, day(11)) == g.vault
+  })
+}
+
+test "a correction that's refused leaves the history as it was" {
+  with_two_stays(g => {
+    others = move(g.desk, scenes.add_piece(g.desk, "1987.12"), g.lab, day(1)).int_at("id")
+    (before, tomorrow) = (everything_stored(), Clock.now() + 24h)
+    conflicts = [
+      ("'add':[{addition(g.lab, day(3), day(5))}]", "two_places"),
+      ("'add':[{addition(g.lab, day(0), day(1) + 1us)}]", "two_places"),
+      ("'amend':[<'id':1,'left_at':null>]", "two_places"),
+      ("'amend':[<'id':1,'note':'Fine'>,<'id':2,'arrived_at':'{day(9)}'>]", "two_places"),
+      ("'remove':[1],'add':[{addition(g.lab, day(1), day(11))}]", "two_places"),
+      ("'amend':[<'id':1,'left_at':'{day(1)}'>]", "no_time"),
+      ("'amend':[<'id':{others},'note':'Mine'>]", "no_such_stay"),
+      ("'remove':[1,{others}]", "no_such_stay"),
+    ]
+    for (edits, code) in conflicts {
+      reply = send(g.desk, g.piece, edits)
+      expect reply.status() == 409 and reply.text_at("code") == code
+    }
+
+    invalid = [
+      "'add':[]",
+      "'amend':[<'id':1,'note':'Twice'>],'remove':[1]",
+      "'amend':[<'id':1,'place_id':999>]",
+      "'amend':[<'id':1,'arrived_at':null>]",
+      "'amend':[<'id':2,'arrived_at':'{tomorrow}'>]",
+      "'amend':[<'id':2,'left_at':'{tomorrow}'>]",
+      "'remove':[2],'add':[{addition(g.lab, day(10), tomorrow)}]",
+      "'remove':[2],'add':[<'place_id':{g.lab},'arrived_at':'{tomorrow}'>]",
+      "'add':[{addition(999, day(-5), day(-4))}]",
+    ]
+    for edits in invalid { expect send(g.desk, g.piece, edits).status() == 400 }
+
+    expect everything_stored() == before
+  })
+}
+
+test "of two registrars who fill the same gap at once, one succeeds" {
+  with_two_stays(g => {
+    additions = [addition(g.lab, day(-5), day(-2)), addition(g.hall, day(-3), day(0))]
+    statuses = tasks.map_index(2, i => send(g.desk, g.piece, "'add':[{additions[i]}]").status())
+    expect statuses.sorted() == [201, 409]
+    expect test_db.rows("select id from stay").size == 3
+  })
+}
