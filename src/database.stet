@@ -78,5 +78,12 @@ pub Migrations is db.Schema {
     ),
     db_rules.on_update("correction_is_final", "correction", "false"),
     db_rules.on_delete("correction_is_kept", "correction", "false"),
+    db.step(
+      "index_stay_for_search",
+      """
+        create index stay_by_time on stay (arrived_at, id);
+        create index stay_by_end on stay (piece_id, left_at)
+        """,
+    ),
   ]
 }

@@ -18,6 +18,7 @@ import ./database
 import ./moves
 import ./pieces
 import ./places
+import ./search
 import ./whereabouts
 
 fn add_routes(edit router: http.Router<Text>) {
@@ -27,6 +28,7 @@ fn add_routes(edit router: http.Router<Text>) {
   moves.add_routes(edit router)
   whereabouts.add_routes(edit router)
   corrections.add_routes(edit router)
+  search.add_routes(edit router)
   router.health("/healthz", () => true)
 }
 

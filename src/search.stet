@@ -1,0 +1,92 @@
+// Searching moves. A move is the start of a stay, and comes from the stay that ended just then.
+import filters { Filter }
+import json { Json }
+import sql { Row }
+import server/db { Page }
+import server/db_query { column }
+import server/http
+import server/verbs { Verbs }
+import ./access { Registrar }
+import ./fields { Instant, Paging }
+
+pub fn add_routes(edit router: http.Router<Text>) { router.read("GET /moves", search_moves) }
+
+// `id` is that of the stay which it began. `from_place_id` is null if no place is known just
+// before.
+data Move is Row {
+  id: Int,
+  piece_id: Int,
+  accession_number: Text,
+  title: Text,
+  from_place_id: Int?,
+  to_place_id: Int,
+  at: Moment,
+  moved_by: Text,
+  recorded_by: Text,
+  note: Text,
+}
+
+Move is Json { writes_null = true }
+
+fn moves_table(registrar: Registrar) -> db_query.Table {
+  stays = access.stays(registrar)
+  rows: sql.Rows<Move> = """
+    select stay.id, stay.piece_id, piece.accession_number, piece.title,
+      previous.place_id as from_place_id, stay.place_id as to_place_id, stay.arrived_at as at,
+      stay.moved_by, stay.recorded_by, stay.note
+    from {stays} stay
+    join {access.pieces(registrar)} piece on piece.id = stay.piece_id
+    left join {stays} previous
+      on previous.piece_id = stay.piece_id and previous.left_at = stay.arrived_at
+    """
+  db_query.table(
+    rows,
+    fields: [
+      column("id", :int),
+      column("piece_id", :int),
+      column("accession_number", :text),
+      column("title", :text),
+      column("from_place_id", :int),
+      column("to_place_id", :int),
+      column("at", :time),
+      column("moved_by", :text),
+      column("recorded_by", :text),
+      column("note", :text),
+    ],
+    rule: filters.everything(),
+  )
+}
+
+// A move has to match all of the fields that are given.
+data Search is http.Query {
+  piece_id: Int? = none,
+  place_id: Int? = none,
+  person: Text? = none,
+  since: Instant? = none,
+  before: Instant? = none,
+}
+
+fn Search.filter(self) -> Filter {
+  var terms = List<Filter>()
+  if @piece_id is some(id) { terms.push(filters.compare("piece_id", :equal, :int(id))) }
+  if @place_id is some(id) {
+    ends = ["from_place_id", "to_place_id"]
+    terms.push(:any_of(ends.map(end => filters.compare(end, :equal, :int(id)))))
+  }
+
+  if @person is some(name) {
+    people = ["moved_by", "recorded_by"]
+    terms.push(:any_of(people.map(who => filters.compare(who, :contains, :text(name)))))
+  }
+
+  if @since is some(at) { terms.push(filters.compare("at", :at_least, :time(at))) }
+  if @before is some(at) { terms.push(filters.compare("at", :less, :time(at))) }
+
+  :all_of(terms)
+}
+
+fn search_moves(registrar: Registrar, search: Search, paging: Paging) -> Page<Move> {
+  newest_first = filters.parse_sort("-at,-id")
+  query = db_query.build("moves", search.filter(), newest_first, _ => moves_table(registrar))
+  query.page<Move>(paging.page())
+}

@@ -1,0 +1,55 @@
+import keys { KeyChecks }
+import server/scenarios
+import ./scenes { Gallery, day, move, with_gallery }
+
+with scenarios
+with Keys, KeyChecks = scenes.fake_keys()
+
+// Moves 1 to 3 take the piece through the vault, the hall and the lab. Move 4 is another piece's.
+fn with_moves(scene: fn(Gallery)) {
+  with_gallery(g => {
+    _ = move(g.desk, g.piece, g.vault, day(1))
+    by_hand = json.object().put("place_id", g.hall).put("at", day(2)).put("moved_by", "Bo Lind")
+    _ = g.desk.post("/pieces/{g.piece}/moves", by_hand.finish())
+    _ = move(g.desk, g.piece, g.lab, day(3))
+    _ = move(g.desk, scenes.add_piece(g.desk, "1987.12"), g.vault, day(2))
+    scene(g)
+  })
+}
+
+fn Gallery.found(self, query: Str) -> List<Int> { scenes.listed(@desk.get("/moves?{query}"), "id") }
+
+test "moves are found by piece, room, person and time, newest first" {
+  with_moves(g => {
+    expect g.found("") == [3, 4, 2, 1]
+    expect g.found("piece_id={g.piece}") == [3, 2, 1]
+    expect g.found("place_id={g.hall}") == [3, 2] and g.found("place_id={g.borrower}") == []
+    expect g.found("person=bo+lind") == [2] and g.found("person=admin") == [3, 4, 2, 1]
+    expect g.found("since={day(2)}&before={day(3)}") == [4, 2]
+    expect g.found("piece_id={g.piece}&place_id={g.vault}&person=Lind") == [2]
+  })
+}
+
+test "a person's name is only ever text" {
+  with_moves(g => {
+    for name in ["%25", "B_", "'+or+1=1--", "%5C"] { expect g.found("person={name}") == [] }
+    expect g.desk.get("/moves?person=%00").status() == 400
+  })
+}
+
+test "a move says where it came from, unless it follows a gap" {
+  with_moves(g => {
+    latest = "/moves?limit=1"
+    expect g.desk.get(latest).int_at("items.0.from_place_id") == g.hall
+    _ = g.desk.post("/pieces/{g.piece}/corrections", `{"reason":"Never hung","remove":[2]}`)
+    expect g.desk.get(latest).json_at("items.0.from_place_id") == "null"
+    expect g.desk.get(latest).int_at("items.0.to_place_id") == g.lab
+  })
+}
+
+test "a page can end between two moves at the same instant" {
+  with_moves(g => {
+    next = g.desk.get("/moves?limit=2").text_at("next")
+    expect g.found("after={next}") == [2, 1]
+  })
+}
