@@ -1,23 +1,41 @@
-// Signing in and out.
+// Accounts, and signing in. Nobody joins by themselves: someone of a higher role adds them, and
+// hands them a code with which they choose a password.
 import error
 import json { Json }
 import server/account { Password }
+import server/auth
+import server/db { Tx }
 import server/http { Anyone, NoLimit, Request, Response, SignedIn }
 import server/members { Member }
+import server/members_sql
+import server/password_reset
 import server/verbs { Verbs }
-import ./access { Role }
+import ./access { Registrar, Role }
 import ./database { accounts }
+import ./fields { Paging }
 
 pub fn add_routes(edit router: http.Router<Text>) {
-  router.with(members.slow, group => { group.write("POST /login", sign_in) })
+  router.with(members.slow, group => {
+    group.write("POST /login", sign_in)
+    group.write("POST /join", join)
+    group.write("POST /password", change_password)
+  })
+
   router.write("POST /logout", sign_out)
+  router.read("GET /accounts", list_accounts)
+  router.change("POST /accounts/:id/disable", disable)
+  router.change("POST /accounts/:id/enable", enable)
+
+  // A code is never stored, so a retry can't be sent the same one.
+  router.change("POST /accounts", add_account, key: :ignored)
+  router.change("POST /accounts/:id/reset", reset, key: :ignored)
 }
 
-data Account is Json { id: Text, name: Text, role: Role }
+data Account is Json { id: Text, name: Text, role: Role, is_disabled: Bool }
 
 fn account_of(member: Member) -> Account {
   role = Role.all.get(member.role) else fail error.other("an account has an unknown role")
-  Account { id: member.id, name: member.name, role }
+  Account { id: member.id, name: member.name, role, is_disabled: member.disabled }
 }
 
 data Credentials is Json { name: Text, password: Password }
@@ -31,4 +49,65 @@ fn sign_in(_: Anyone<NoLimit>, request: Request, given: Credentials) -> Response
 
 fn sign_out(caller: SignedIn<Text>, request: Request) -> Response {
   members.log_out(request, caller, accounts)
+}
+
+data NewAccount is Json { name: Text, role: Role }
+
+fn add_account(registrar: Registrar, edit tx: Tx, new: NewAccount) -> Response {
+  if Int(new.role) >= registrar.role {
+    fail error.forbidden("you can only add an account of a lower role", code: "outranked")
+  }
+
+  added = members.add_account(edit tx, new.name, members.no_password(), accounts)
+  members.set_role(edit tx, added.id, Int(new.role), members.as_staff(registrar), accounts)
+  invite(registrar, edit tx, added.name, 201)
+}
+
+// For a forgotten password. It ends the account's sessions, and returns a new code to hand over.
+fn reset(registrar: Registrar, edit tx: Tx, id: Str) -> Response {
+  members.set_password(edit tx, id, members.no_password(), members.as_staff(registrar), accounts)
+  invite(registrar, edit tx, access.name_of(edit tx, id), 200)
+}
+
+fn invite(registrar: Registrar, edit tx: Tx, name: Str, status: u16) -> Response {
+  code = auth.new_token()
+  member = password_reset.invite_by_hand(edit tx, name, code, members.as_staff(registrar), accounts)
+  http.json(status, json.encode(account_of(member))).with_token("code", code)
+}
+
+data Joining is Json { code: Text, password: Password }
+
+fn join(_: Anyone<NoLimit>, request: Request, given: Joining) -> Response {
+  password_reset.finish(request, given.code, given.password, accounts, (_, _) => http.empty(204))
+}
+
+data NewPassword is Json { old_password: Password, new_password: Password }
+
+// This ends all of the caller's sessions, and the reply has the token of a new one.
+fn change_password(caller: SignedIn<Text>, request: Request, given: NewPassword) -> Response {
+  members.new_password(
+    request,
+    caller,
+    given.old_password,
+    given.new_password,
+    accounts,
+    (_, member) => { http.json(200, json.encode(account_of(member))) },
+  )
+}
+
+data Accounts is Json { items: List<Account>, next: Text? }
+
+fn list_accounts(_: Registrar, paging: Paging) -> Accounts {
+  wanted = paging.page()
+  page = members_sql.list(wanted.after else "", wanted.limit)
+  Accounts { items: page.items.map(member => account_of(member)), next: page.next }
+}
+
+// An account is disabled and never removed, so that its name in the records stays its own.
+fn disable(registrar: Registrar, edit tx: Tx, id: Str) {
+  members.disable(edit tx, id, members.as_staff(registrar), accounts)
+}
+
+fn enable(registrar: Registrar, edit tx: Tx, id: Str) {
+  members.enable(edit tx, id, members.as_staff(registrar), accounts)
 }

@@ -1,6 +1,6 @@
 import keys { KeyChecks }
 import server/scenarios { anonymous, kill, start, wait }
-import ./scenes { log_in, try_log_in, with_server }
+import ./scenes { add_person, log_in, try_add_account, try_join, try_log_in, with_server }
 
 with scenarios
 with Keys, KeyChecks = scenes.fake_keys()
@@ -25,5 +25,70 @@ test "a session outlasts a restart, and ends at sign-out or after twelve idle ho
     wait(13h)
     start([])
     expect idle_desk.post("/logout", "").status() == 401
+  })
+}
+
+test "a code sets a password once" {
+  with_server(() => {
+    added = try_add_account(log_in("admin"), "rita", "registrar")
+    expect added.status() == 201 and added.text_at("role") == "registrar"
+    expect try_add_account(log_in("admin"), "RITA", "courier").text_at("code") == "taken"
+
+    expect try_join("a made-up code", "rita's own words").status() == 403
+    expect try_join(added.text_at("code"), "rita's own words").status() == 204
+    expect try_join(added.text_at("code"), "a thief's words").status() == 403
+    expect try_log_in("rita", "rita's own words").text_at("role") == "registrar"
+  })
+}
+
+test "people manage only the accounts of lower roles" {
+  with_server(() => {
+    admin = log_in("admin")
+    (_, rita) = add_person(admin, "rita", "registrar")
+    (peer_id, _) = add_person(admin, "rolf", "registrar")
+    (_, cleo) = add_person(rita, "cleo", "courier")
+
+    expect try_add_account(rita, "x", "registrar").status() == 403
+    expect try_add_account(admin, "x", "admin").status() == 403
+    expect try_add_account(cleo, "x", "courier").status() == 403
+    for action in ["disable", "enable", "reset"] {
+      expect rita.post("/accounts/{peer_id}/{action}", "").status() == 403
+      expect admin.post("/accounts/nobody/{action}", "").status() == 404
+    }
+
+    first = rita.get("/accounts?limit=3")
+    expect first.int_at("items.size") == 3 and cleo.get("/accounts").status() == 403
+    expect rita.get("/accounts?after={first.text_at("next")}").int_at("items.size") == 1
+  })
+}
+
+test "a disabled account is signed out, and kept out until it's enabled" {
+  with_server(() => {
+    admin = log_in("admin")
+    (id, rita) = add_person(admin, "rita", "registrar")
+    expect admin.post("/accounts/{id}/disable", "").status() == 204
+    expect rita.get("/places").status() == 401
+    expect try_log_in("rita", scenes.password_of("rita")).status() == 403
+
+    expect admin.post("/accounts/{id}/enable", "").status() == 204
+    expect rita.get("/places").status() == 401 and log_in("rita").get("/places").status() == 200
+  })
+}
+
+test "a password is changed by its owner, or reset with a new code" {
+  with_server(() => {
+    admin = log_in("admin")
+    (id, rita) = add_person(admin, "rita", "registrar")
+    body = json.object()
+      .put("old_password", scenes.password_of("rita"))
+      .put("new_password", "her second one")
+    renewed = scenarios.as_user("rita").with_login(rita.post("/password", body.finish()))
+    expect rita.get("/places").status() == 401 and renewed.get("/places").status() == 200
+
+    code = admin.post("/accounts/{id}/reset", "").text_at("code")
+    expect renewed.get("/places").status() == 401
+    expect try_log_in("rita", "her second one").status() == 401
+    expect try_join(code, "her third one").status() == 204
+    expect try_log_in("rita", "her third one").text_at("role") == "registrar"
   })
 }

@@ -3,6 +3,7 @@ import server/db
 import server/db_group
 import server/db_rules
 import server/idempotency_sql
+import server/jobs_sql
 import server/members
 import server/members_sql
 import server/session_sql
@@ -85,5 +86,7 @@ pub Migrations is db.Schema {
         create index stay_by_end on stay (piece_id, left_at)
         """,
     ),
+    jobs_sql.create_calls_table,  // There are no jobs, but an invitation needs this table.
+    members_sql.create_reset_table,
   ]
 }

@@ -73,3 +73,18 @@ pub fn pieces_in(client: TestClient, place: Int, at: Moment) -> List<Int> {
 pub fn listed(page: Reply, field: Str) -> List<Int> {
   List.filled_by(page.int_at("items.size"), i => page.int_at("items.{i}.{field}"))
 }
+
+pub fn try_add_account(by: TestClient, name: Str, role: Str) -> Reply {
+  by.post("/accounts", json.object().put("name", name).put("role", role).finish())
+}
+
+pub fn try_join(code: Str, password: Str) -> Reply {
+  anonymous().post("/join", json.object().put("code", code).put("password", password).finish())
+}
+
+// Returns the new account's id, and a client that's signed in to it.
+pub fn add_person(by: TestClient, name: Str, role: Str) -> (Text, TestClient) {
+  added = try_add_account(by, name, role)
+  expect try_join(added.text_at("code"), password_of(name)).status() == 204
+  (added.text_at("id"), log_in(name))
+}
