@@ -1,13 +1,15 @@
 // Who is calling, and which rows they may reach. A statement takes each table from one of these
 // functions, so a handler can't use a table without a caller who may.
+import error
 import json { Json }
-import sql
+import sql { Row }
 import server/db { Tx }
 import server/http
 import server/members_sql
 import server/row
-import server/row_ids
+import server/row_ids { Id }
 import server/tables
+import server/verbs
 
 // In order of rank, since the library knows a role by its number. An admin is a registrar who can
 // also manage other registrars' accounts.
@@ -48,13 +50,6 @@ pub Stays is row_ids.Table {
 // These can only be read. stays.stet makes every change.
 pub fn stays(_: Registrar) -> sql.Rows<Stays> { Stays.rows().read_only() }
 
-// An account keeps its name for good, so a record can be signed with it.
-pub fn name_of(edit tx: Tx, account_id: Str) -> Text {
-  row.required(
-    tx.one<Text>("select name from {members_sql.member_names()} where id = {account_id}")
-  )
-}
-
 pub type Corrections {}
 Corrections is tables.Shared { name = "correction" }
 
@@ -64,3 +59,75 @@ pub Corrections is row_ids.Table {
 }
 
 pub fn corrections(_: Registrar) -> sql.Writable<Corrections, sql.Everyone> { Corrections.rows() }
+
+pub type Trips {}
+Trips is tables.Shared { name = "trip" }
+
+pub Trips is row_ids.Table {
+  Key = Int
+  fn column() -> row_ids.Column { Trips.whole().ids_in("id") }
+}
+
+pub fn trips(_: Registrar) -> sql.Writable<Trips, sql.Everyone> { Trips.rows() }
+
+pub fn find_name(edit tx: Tx, account_id: Str) -> Text? {
+  tx.one<Text>("select name from {members_sql.member_names()} where id = {account_id}")
+}
+
+// An account keeps its name for good, so a record can be signed with it.
+pub fn name_of(edit tx: Tx, account_id: Str) -> Text {
+  row.required(find_name(edit tx, account_id))
+}
+
+// ## What a courier may reach
+
+// A trip with the names of its piece and its borrower, which a courier can't look up.
+pub data Trip is Json, Row {
+  id: Id<Trips>,
+  courier_id: Text,
+  piece_id: Int,
+  accession_number: Text,
+  title: Text,
+  place_id: Int,
+  place: Text,
+  starts_at: Moment,
+  ends_at: Moment,
+}
+
+fn every_trip() -> sql.Rows<Trip> {
+  """
+    select trip.id, courier_id, piece_id, accession_number, title, place_id, place.name as place,
+      starts_at, ends_at
+    from {Trips.rows()} trip
+    join {Pieces.rows()} piece on piece.id = trip.piece_id
+    join {Places.rows()} place on place.id = trip.place_id
+    """
+}
+
+pub fn described_trips(_: Registrar) -> sql.Rows<Trip> { every_trip() }
+
+// Returns the caller's trips that are under way or still to come.
+pub fn own_trips(caller: http.SignedIn<Text>) -> sql.Rows<Trip> {
+  every_trip().where("courier_id = {caller.id} and ends_at > {Clock.now()}")
+}
+
+// The courier of the trip in the path, while it's under way. Anyone else gets 404.
+pub check OnTrip { pub readonly trip: Trip }
+
+pub data TripInPath { id: Int }
+
+pub OnTrip is verbs.Caller<Text> {
+  checks = ["on_trip"]
+
+  fn admit(take by: http.SignedIn<Text>, given: TripInPath, edit tx: Tx) -> OnTrip {
+    under_way = own_trips(by).where("starts_at <= {Clock.now()}")
+    OnTrip { trip: error.found(tx.find<Trip>(under_way, given.id)) }
+  }
+}
+
+pub fn OnTrip.stays(self) -> sql.Rows<Stays> {
+  Stays.rows().read_only().where("piece_id = {@trip.piece_id}")
+}
+
+// For the name of the place where their piece is.
+pub fn OnTrip.places(self) -> sql.Rows<Places> { Places.rows().read_only() }

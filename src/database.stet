@@ -88,5 +88,18 @@ pub Migrations is db.Schema {
     ),
     jobs_sql.create_calls_table,  // There are no jobs, but an invitation needs this table.
     members_sql.create_reset_table,
+    db.step(
+      "create_trip",
+      """
+        create table trip (
+          id bigserial primary key,
+          courier_id text not null references st_member,
+          piece_id bigint not null references piece,
+          place_id bigint not null references place,
+          starts_at timestamptz not null,
+          ends_at timestamptz not null check (ends_at > starts_at));
+        create index trip_by_courier on trip (courier_id, id)
+        """,
+    ),
   ]
 }

@@ -19,6 +19,7 @@ import ./moves
 import ./pieces
 import ./places
 import ./search
+import ./trips
 import ./whereabouts
 
 fn add_routes(edit router: http.Router<Text>) {
@@ -29,6 +30,7 @@ fn add_routes(edit router: http.Router<Text>) {
   whereabouts.add_routes(edit router)
   corrections.add_routes(edit router)
   search.add_routes(edit router)
+  trips.add_routes(edit router)
   router.health("/healthz", () => true)
 }
 

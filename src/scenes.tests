@@ -88,3 +88,14 @@ pub fn add_person(by: TestClient, name: Str, role: Str) -> (Text, TestClient) {
   expect try_join(added.text_at("code"), password_of(name)).status() == 204
   (added.text_at("id"), log_in(name))
 }
+
+// Sends the courier to the gallery's borrower, with its piece.
+pub fn try_add_trip(g: Gallery, courier_id: Str, starts_at: Moment, ends_at: Moment) -> Reply {
+  body = json.object()
+    .put("courier_id", courier_id)
+    .put("piece_id", g.piece)
+    .put("place_id", g.borrower)
+    .put("starts_at", starts_at)
+    .put("ends_at", ends_at)
+  g.desk.post("/trips", body.finish())
+}

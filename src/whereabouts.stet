@@ -23,8 +23,8 @@ When is http.Query { null_is_none = false }
 
 fn When.instant(self) -> Moment { @at else Clock.now() }
 
-// Both questions use this one condition, so their answers agree.
-fn containing(rows: sql.Rows<Stays>, instant: Moment) -> sql.Rows<Stays> {
+// Every question about an instant uses this one condition, so their answers agree.
+pub fn containing(rows: sql.Rows<Stays>, instant: Moment) -> sql.Rows<Stays> {
   rows.where("arrived_at <= {instant} and (left_at is null or left_at > {instant})")
 }
 

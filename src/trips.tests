@@ -1,0 +1,86 @@
+import keys { KeyChecks }
+import tasks
+import server/scenarios { wait }
+import ./scenes { add_person, day, move, place_at, try_add_trip, with_gallery }
+
+with scenarios
+with Keys, KeyChecks = scenes.fake_keys()
+
+test "a courier sees their piece, and records its arrival at the borrower" {
+  with_gallery(g => {
+    (id, cleo) = add_person(g.desk, "cleo", "courier")
+    trip = try_add_trip(g, id, day(5), Clock.now() + 1h).int_at("id")
+    expect cleo.get("/trips").text_at("items.0.place") == "Harbor Museum"
+    expect cleo.get("/trips/{trip}/location").json_at("place") == "null"
+
+    _ = move(g.desk, g.piece, g.vault, day(1))
+    _ = move(g.desk, scenes.add_piece(g.desk, "1987.12"), g.hall, day(1))
+    expect cleo.get("/trips/{trip}/location").text_at("place") == "Vault"
+
+    arrive = "/trips/{trip}/arrival"
+    for (at, code) in [(day(5) - 1us, "before_trip"), (Clock.now() + 1m, "future")] {
+      expect cleo.post(arrive, json.object().put("at", at).finish()).text_at("code") == code
+    }
+
+    expect cleo.post(arrive, json.object().put("at", day(5)).finish()).status() == 201
+    expect cleo.post(arrive, `{}`).text_at("code") == "already_there"
+    expect place_at(g.desk, g.piece, day(5)) == g.borrower
+    expect cleo.get("/trips/{trip}/location").text_at("place") == "Harbor Museum"
+    expect g.desk.get("/moves?person=cleo").int_at("items.size") == 1
+  })
+}
+
+fn expect_no_access(courier: scenarios.TestClient, trip: Int) {
+  expect courier.get("/trips/{trip}/location").status() == 404
+  expect courier.post("/trips/{trip}/arrival", `{}`).status() == 404
+}
+
+test "a trip works only for its courier, from its start until it ends or is canceled" {
+  with_gallery(g => {
+    (id, cleo) = add_person(g.desk, "cleo", "courier")
+    (_, carl) = add_person(g.desk, "carl", "courier")
+    trip = try_add_trip(g, id, Clock.now() + 1m, Clock.now() + 2m).int_at("id")
+    expect_no_access(cleo, trip)
+
+    wait(90s)
+    expect cleo.get("/trips/{trip}/location").status() == 200
+    expect_no_access(carl, trip)
+    expect carl.get("/trips").int_at("items.size") == 0
+
+    wait(1m)
+    expect_no_access(cleo, trip)
+    expect cleo.get("/trips").int_at("items.size") == 0
+    expect g.desk.get("/trips").int_at("items.size") == 1
+
+    canceled = try_add_trip(g, id, day(1), Clock.now() + 1h).int_at("id")
+    expect g.desk.delete("/trips/{canceled}").status() == 204
+    expect_no_access(cleo, canceled)
+  })
+}
+
+test "a trip needs an account, a piece, a borrower and some time" {
+  with_gallery(g => {
+    (id, _) = add_person(g.desk, "cleo", "courier")
+    expect try_add_trip(g, "nobody", day(1), day(2)).text_at("field") == "courier_id"
+    expect try_add_trip(scenes.Gallery { ..copy g, piece: 999 }, id, day(1), day(2))
+        .text_at("field")
+      == "piece_id"
+    expect try_add_trip(scenes.Gallery { ..copy g, borrower: g.vault }, id, day(1), day(2))
+        .text_at("field")
+      == "place_id"
+    expect try_add_trip(g, id, day(1), day(1)).status() == 400
+  })
+}
+
+test "when a courier and a desk move a piece at the same instant, one succeeds" {
+  with_gallery(g => {
+    (id, cleo) = add_person(g.desk, "cleo", "courier")
+    trip = try_add_trip(g, id, day(1), Clock.now() + 1h).int_at("id")
+    statuses = tasks.map_index(2, i => {
+      if i == 0 { return move(g.desk, g.piece, g.lab, day(2)).status() }
+      cleo.post("/trips/{trip}/arrival", json.object().put("at", day(2)).finish()).status()
+    })
+
+    expect statuses.sorted() == [201, 409]
+  })
+}
