@@ -1,0 +1,84 @@
+// Tests of the whole service: who can use each route, and what a failure leaves behind.
+import json
+import keys { KeyChecks }
+import server/access_test { Customer }
+import server/request_search
+import server/scenarios { TestClient, anonymous }
+import server/test_db
+import ./scenes { Gallery, day, move, with_gallery, with_server }
+
+with scenarios
+with Keys, KeyChecks = scenes.fake_keys()
+
+// ## Access
+
+// The access test keeps customers apart, and here each is a courier who travels with one piece.
+fn set_up_courier(name: Str) -> Customer {
+  desk = scenes.log_in("admin")
+  (id, courier) = scenes.add_person(desk, name, "courier")
+  room = scenes.add_place(desk, "Room of {name}")
+  borrower = scenes.add_place(desk, "Museum of {name}", "loan")
+  piece = scenes.add_piece(desk, "Piece of {name}")
+  g = Gallery { desk, piece, hall: room, vault: room, lab: room, borrower }
+
+  stay = move(desk, piece, room, day(1)).int_at("id")
+  amendment = json.object().put("id", stay).put("note", "Note of {name}").finish()
+  _ = desk.post("/pieces/{piece}/corrections", "\{\"reason\":\"Late\",\"amend\":[{amendment}]}")
+  for _ in 0..2 { _ = scenes.try_add_trip(g, id, day(1), Clock.now() + 240h) }
+  _ = courier.get("/trips?after={courier.get("/trips?limit=1").text_at("next")}")
+
+  Customer {
+    people: [courier],
+    staff: [desk],
+    staff_only: [
+      "/accounts/*", "/pieces/*", "/places/*", "/moves", "POST /trips", "DELETE /trips/:id",
+    ],
+  }
+}
+
+// This finds each route by itself, including any that's added later.
+test "a courier can't use a registrar's routes, or reach another courier's piece" {
+  set_time_limit(5m)
+  access_test.run(with_server, set_up_courier)
+}
+
+test "a stranger can read nothing but the health check" {
+  with_gallery(_ => {
+    reads = [
+      "accounts", "places", "places/1/contents", "pieces", "pieces/1", "pieces/1/location",
+      "pieces/1/stays", "pieces/1/corrections", "moves", "trips", "trips/1/location",
+    ]
+    for path in reads { expect anonymous().get("/{path}").status() == 401 }
+    expect anonymous().get("/healthz").status() == 200
+  })
+}
+
+fn set_up_registrar(name: Str) -> Customer {
+  customer = set_up_courier(name)
+  Customer { people: customer.staff + customer.people }
+}
+
+test "no request gets a 500" (seed: request_search.Seed) {
+  set_time_limit(5m)
+  request_search.run(with_server, seed, set_up_registrar)
+}
+
+// ## Failures
+
+test "a correction and its record are saved together or not at all, whatever fails" {
+  set_time_limit(5m)
+  with_gallery(g => {
+    _ = move(g.desk, g.piece, g.vault, day(1))
+    body = """
+      \{"reason":"Late form","amend":[\{"id":1,"left_at":"{day(3)}"}],
+      "add":[\{"place_id":{g.lab},"arrived_at":"{day(3)}"}]}
+      """
+    reply = simulate(() => g.desk.post("/pieces/{g.piece}/corrections", body))
+
+    is_saved = test_db.rows("select id from correction").size == 1
+    expect is_saved or reply.end is not :status(201)
+    stored = test_db.rows("select place_id, left_at is null from stay order by arrived_at")
+    expect stored
+      == if is_saved { [["{g.vault}", "f"], ["{g.lab}", "t"]] } else { [["{g.vault}", "t"]] }
+  })
+}
