@@ -1,0 +1,147 @@
+#!/usr/bin/env python3
+# Runs two copies of the built server on one database. They race to change the same pieces, are
+# killed, and are sent the largest corrections that fit in a request.
+import http.client
+import json
+import os
+import random
+import socket
+import subprocess
+import time
+from concurrent.futures import ThreadPoolExecutor
+from datetime import datetime, timedelta
+
+PORTS = [int(os.environ["PORT"]), int(os.environ["PORT"]) + 1]
+PASSWORD = "the admin's password for tests"
+MAX_BODY = 65_536
+servers = []
+token = None
+
+
+def start(port):
+    settings = {"PORT": str(port), "ADMIN_NAME": "admin", "ADMIN_PASSWORD": PASSWORD}
+    with open(f"{port}.log", "a") as log:
+        server = subprocess.Popen([os.environ["PROGRAM"]], env={**os.environ, **settings}, stderr=log)
+    servers.append(server)
+    while server.poll() is None:
+        try:
+            return socket.create_connection(("127.0.0.1", port)).close()
+        except ConnectionRefusedError:
+            time.sleep(0.05)
+    raise AssertionError("the server didn't start: " + open(f"{port}.log").read())
+
+
+def kill_all():
+    while servers:
+        server = servers.pop()
+        server.kill()
+        server.wait()
+
+
+def encode(body):
+    return json.dumps(body, separators=(",", ":"))
+
+
+def call(path, body=None, copy=0):
+    """Sends a POST if there's a body, and otherwise a GET. Returns the status and the JSON."""
+    headers = {"Content-Type": "application/json"}
+    if token:
+        headers["Authorization"] = f"Bearer {token}"
+    connection = http.client.HTTPConnection("127.0.0.1", PORTS[copy], timeout=60)
+    connection.request("POST" if body else "GET", path, body and encode(body), headers)
+    response = connection.getresponse()
+    reply = json.loads(response.read())
+    connection.close()
+    return response.status, reply
+
+
+def must(path, body=None):
+    status, reply = call(path, body)
+    assert status in (200, 201), (path, status, reply)
+    return reply
+
+
+def every_item(path):
+    page = must(path)
+    items = page["items"]
+    while page.get("next"):
+        page = must(f"{path}?after={page['next']}")
+        items += page["items"]
+    return items
+
+
+def hour(n):
+    return (datetime(2000, 1, 1) + timedelta(hours=n)).strftime("%Y-%m-%dT%H:%M:%SZ")
+
+
+def add_piece(number):
+    return must("/pieces", {"accession_number": number, "title": "Untitled"})["id"]
+
+
+def race(rooms):
+    """Returns each piece's stays, after eight desks have fought over them."""
+    pieces = [add_piece(f"race {n}") for n in range(3)]
+
+    def send(n):
+        rng = random.Random(n)
+        piece, room = rng.choice(pieces), rng.choice(rooms)
+        if n % 2:
+            path, body = "moves", {"place_id": room, "at": hour(100 + n // 10)}
+        else:
+            begins = rng.randrange(90)
+            stay = {"place_id": room, "arrived_at": hour(begins), "left_at": hour(begins + 3)}
+            path, body = "corrections", {"reason": "Late form", "add": [stay]}
+        status, reply = call(f"/pieces/{piece}/{path}", body, copy=rng.randrange(2))
+        assert status in (201, 409), (status, reply)
+        return status
+
+    with ThreadPoolExecutor(8) as desks:
+        statuses = list(desks.map(send, range(400)))
+
+    histories = {piece: every_item(f"/pieces/{piece}/stays") for piece in pieces}
+    assert sum(map(len, histories.values())) == statuses.count(201) > 30
+    for stays in histories.values():
+        for earlier, later in zip(stays, stays[1:]):
+            assert earlier["left_at"] and earlier["left_at"] <= later["arrived_at"], (earlier, later)
+    return histories
+
+
+def long_history(rooms):
+    """Gives one piece about 10,000 stays, which is a move a day for 27 years."""
+    piece, count = add_piece("restless"), 0
+    while count < 10_000:
+        body = {"reason": "Old ledger", "add": []}
+        while len(encode(body)) < MAX_BODY - 100:
+            stay = {"place_id": rooms[count % 3], "arrived_at": hour(count), "left_at": hour(count + 1)}
+            body["add"].append(stay)
+            count += 1
+        must(f"/pieces/{piece}/corrections", body)
+
+    must(f"/pieces/{piece}/moves", {"place_id": rooms[0]})
+    assert must(f"/pieces/{piece}/location?at={hour(7_000)}")["place"]["id"] == rooms[7_000 % 3]
+
+    ids = [stay["id"] for stay in every_item(f"/pieces/{piece}/stays")]
+    assert len(ids) == count + 1
+    amendments = [{"id": id, "note": "x"} for id in ids[:2_800]]
+    must(f"/pieces/{piece}/corrections", {"reason": "Checked", "amend": amendments})
+    must(f"/pieces/{piece}/corrections", {"reason": "Wrong piece", "remove": ids[:-1]})
+    assert len(every_item(f"/pieces/{piece}/stays")) == 1
+    assert len(every_item(f"/pieces/{piece}/corrections")[-1]["stays"]["before"]) == count
+
+
+try:
+    for port in PORTS:
+        start(port)
+    token = must("/login", {"name": "admin", "password": PASSWORD})["token"]
+    rooms = [must("/places", {"name": f"Room {n}", "kind": "gallery"})["id"] for n in range(3)]
+    histories = race(rooms)
+
+    # The session and the histories outlast both servers.
+    kill_all()
+    start(PORTS[0])
+    for piece, stays in histories.items():
+        assert every_item(f"/pieces/{piece}/stays") == stays
+
+    long_history(rooms)
+finally:
+    kill_all()
