@@ -28,13 +28,23 @@ data Move is Row {
 
 Move is Json { writes_null = true }
 
-fn moves_table(registrar: Registrar) -> db_query.Table {
+fn moves_table(registrar: Registrar, place_id: Int?) -> db_query.Table {
   stays = access.stays(registrar)
+
+  // This changes no result. No index serves "from or to", so without it a search for a place that's
+  // seldom used would read every move.
+  var candidates = access.stays(registrar)
+  if place_id is some(id) {
+    candidates = candidates.where(
+      "piece_id in (select visit.piece_id from {stays} visit where visit.place_id = {id})"
+    )
+  }
+
   rows: sql.Rows<Move> = """
     select stay.id, stay.piece_id, piece.accession_number, piece.title,
       previous.place_id as from_place_id, stay.place_id as to_place_id, stay.arrived_at as at,
       stay.moved_by, stay.recorded_by, stay.note
-    from {stays} stay
+    from {candidates} stay
     join {access.pieces(registrar)} piece on piece.id = stay.piece_id
     left join {stays} previous
       on previous.piece_id = stay.piece_id and previous.left_at = stay.arrived_at
@@ -87,6 +97,11 @@ fn Search.filter(self) -> Filter {
 
 fn search_moves(registrar: Registrar, search: Search, paging: Paging) -> Page<Move> {
   newest_first = filters.parse_sort("-at,-id")
-  query = db_query.build("moves", search.filter(), newest_first, _ => moves_table(registrar))
+  query = db_query.build(
+    "moves",
+    search.filter(),
+    newest_first,
+    _ => moves_table(registrar, search.place_id),
+  )
   query.page<Move>(paging.page())
 }
