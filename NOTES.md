@@ -14,6 +14,26 @@
 3. Asking where a piece was gives the one stay that contains that instant, or says that none is
    known. A room's list for that instant agrees.
 4. Recording a move never changes where a piece was before that move.
-5. The past changes only by a registrar's correction, and what it replaced is kept.
+5. A recorded move changes only by a registrar's correction, and what that replaced is kept.
 6. Nobody sees anything without signing in, and a courier reaches only the pieces that they're
    traveling with.
+
+## Other rules
+- A move or a correction can't have a time in the future, by the server's clock.
+- A question about the future gets the piece's open stay, as the last place known.
+- A correction may leave a gap, during which no place is known. Removing a stay doesn't lengthen
+  its neighbors.
+- `moved_by` is free text, since a handler may have no account, and defaults to the caller's name.
+  `recorded_by` is the account that first entered the stay, and no correction changes it.
+- A search by place finds moves into it and out of it. One by person finds part of `moved_by` or
+  `recorded_by`, ignoring the case of A to Z only. `since` includes its instant, and `before` doesn't.
+- A courier can't date an arrival before the start of their trip. A registrar can be a courier too.
+- Pieces, places and accounts are never renamed or deleted. Accession numbers and places' names
+  are unique, and are compared exactly.
+- People manage only accounts of a lower role. Another admin is added by starting the server with a
+  new `ADMIN_NAME` and `ADMIN_PASSWORD`.
+- A code works once, within seven days. No mail is sent, so whoever adds or resets an account sees
+  its code, and could use it to sign in as that person.
+- A session ends after seven days, or twelve hours without a request.
+- A request's body has at most 64 KiB, a name, title or reason 500 characters, and a note 4,000.
+  Times are in the years 0 to 9999, and are kept to the microsecond.
