@@ -66,7 +66,14 @@ fn add_account(registrar: Registrar, edit tx: Tx, new: NewAccount) -> Response {
 // For a forgotten password. It ends the account's sessions, and returns a new code to hand over.
 fn reset(registrar: Registrar, edit tx: Tx, id: Str) -> Response {
   members.set_password(edit tx, id, members.no_password(), members.as_staff(registrar), accounts)
-  invite(registrar, edit tx, access.name_of(edit tx, id), 200)
+  invite(registrar, edit tx, access.name_of(edit tx, id), 200) catch e {
+    // The library won't invite a disabled member, and says that their name is taken.
+    if e.server_kind() is :name_taken {
+      fail error.conflict("enable the account first", code: "disabled")
+    }
+
+    fail e
+  }
 }
 
 fn invite(registrar: Registrar, edit tx: Tx, name: Str, status: u16) -> Response {

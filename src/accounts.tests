@@ -69,6 +69,7 @@ test "a disabled account is signed out, and kept out until it's enabled" {
     expect admin.post("/accounts/{id}/disable", "").status() == 204
     expect rita.get("/places").status() == 401
     expect try_log_in("rita", scenes.password_of("rita")).status() == 403
+    expect admin.post("/accounts/{id}/reset", "").text_at("code") == "disabled"
 
     expect admin.post("/accounts/{id}/enable", "").status() == 204
     expect rita.get("/places").status() == 401 and log_in("rita").get("/places").status() == 200
