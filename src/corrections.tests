@@ -126,3 +126,20 @@ test "of two registrars who fill the same gap at once, one succeeds" {
     expect test_db.rows("select id from stay").size == 3
   })
 }
+
+test "the database itself keeps a correction's record" {
+  with_two_stays(g => {
+    _ = send(g.desk, g.piece, "'remove':[2]")
+    before = everything_stored()
+    with db.Pool = db.new_pool(), db.Db = test_db.of_scene() {
+      expect db.execute("update correction set reason = 'None'") fails error.Error {
+        status: 500,
+        ..,
+      }
+
+      expect db.execute("delete from correction") fails error.Error { status: 500, .. }
+    }
+
+    expect everything_stored() == before
+  })
+}
