@@ -79,6 +79,13 @@ pub fn History.record_move(edit self, id: Int, next: Stay) {
     }
   }
 
+  // It rewrites nothing that was recorded. All that it does to an earlier stay is end an open one.
+  claim if succeeds {
+    every other, was in (old self).stays {
+      @stays.get(other) == some(Stay { ..was, left_at: was.left_at else next.arrived_at })
+    }
+  }
+
   for other, stay in @stays {
     if stay.arrived_at >= next.arrived_at { fail Refusal.before_last_move(other) }
     match stay.left_at {

@@ -20,6 +20,13 @@ test "a move ends the open stay" {
   expect history == history_of([(1, stay(10, 0, 5)), (2, stay(20, 5))])
 }
 
+test "a move leaves the names and the note of the stay that it ends" {
+  first = Stay { ..stay(10, 0), moved_by: "Bo", recorded_by: "rita", note: "Crate 7" }
+  var history = history_of([(1, first)])
+  history.record_move(2, Stay { ..stay(20, 5), note: "Unpacked" })
+  expect history.stays[1] == Stay { ..first, left_at: hour(5) }
+}
+
 test "a move can follow a stay that has ended, with or without a gap" {
   from = each(5, 8)
   var history = history_of([(1, stay(10, 0, 5))])
