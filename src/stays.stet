@@ -23,7 +23,25 @@ pub data StayView is Row {
 
 pub StayView is Json { writes_null = true }
 
+// The view has every field of the stay, as it is.
+pub spec fn shows(view: StayView, stay: Stay) -> Bool {
+  stay == Stay {
+    place_id: view.place_id,
+    arrived_at: view.arrived_at,
+    left_at: view.left_at,
+    moved_by: view.moved_by,
+    recorded_by: view.recorded_by,
+    note: view.note,
+  }
+}
+
+spec fn lists(views: [StayView], id: Int, stay: Stay) -> Bool {
+  any view in views { view.id == Id<Stays>(id) and shows(view, stay) }
+}
+
 fn view_of(piece_id: Int, id: Int, stay: Stay) -> StayView {
+  claim result.piece_id == piece_id and result.id == Id<Stays>(id) and shows(result, stay)
+
   Stay { place_id, arrived_at, left_at, moved_by, recorded_by, note } = stay
   StayView {
     id: Id<Stays>(id),
@@ -40,8 +58,18 @@ fn view_of(piece_id: Int, id: Int, stay: Stay) -> StayView {
 pub fn new_id(edit tx: Tx) -> Int { db_group.next_id(edit tx, "stay (id)") }
 
 pub fn record_move(edit tx: Tx, piece_id: Int, next: Stay) -> StayView {
+  claim before update(_, changed, _) { changed == piece_id }
+  claim before History.record_move(_, _, added) { added == next }
+  claim if succeeds {
+    update returned _ and result.piece_id == piece_id and shows(result, next)
+  }
+
   id = new_id(edit tx)
-  update(edit tx, piece_id, stored => stored.record_move(id, next))
+  _ = update(edit tx, piece_id, stored => {
+    stored.record_move(id, next)
+    Difference { before: [], after: [] }  // A move replaces nothing.
+  })
+
   view_of(piece_id, id, next)
 }
 
@@ -56,26 +84,55 @@ pub fn correct(
   piece_id: Int,
   changes_to: pure fn(History) -> Changes fails error.Error,
 ) -> Difference {
+  claim before update(_, changed, _) { changed == piece_id }
+  claim before make_changes(_, shown, _) { shown == piece_id }
+  claim if succeeds { last make_changes returned made and made == result }
+
   update(edit tx, piece_id, stored => {
     changes = changes_to(stored)
-    before = views_of(piece_id, stored, changes.keys())
-    stored.correct(changes)
-    Difference { before, after: views_of(piece_id, stored, changes.keys()) }
+    make_changes(edit stored, piece_id, changes)
   })
+}
+
+fn make_changes(edit stored: History, piece_id: Int, changes: Changes) -> Difference {
+  claim if succeeds {
+    is_excerpt(result.before, piece_id, old stored, changes.keys())
+      and is_excerpt(result.after, piece_id, stored, changes.keys())
+  }
+
+  before = views_of(piece_id, stored, changes.keys())
+  stored.correct(changes)
+  Difference { before, after: views_of(piece_id, stored, changes.keys()) }
+}
+
+// The views show each stay of the history that has one of these ids, and nothing else.
+spec fn is_excerpt(views: [StayView], piece_id: Int, stored: History, ids: [Int]) -> Bool {
+  has_all = every id in ids {
+    if stored.stays.get(id) is some(stay) { lists(views, id, stay) }
+  }
+
+  has_all and every view in views {
+    view.piece_id == piece_id and any id in ids {
+      view.id == Id<Stays>(id) and stored.stays.get(id) is some(stay) and shows(view, stay)
+    }
+  }
 }
 
 // Returns those of the stays that the history has, in order of time.
 fn views_of(piece_id: Int, stored: History, ids: [Int]) -> List<StayView> {
+  claim is_excerpt(result, piece_id, stored, ids)
+
   views = ids.filter_map(id => view_of(piece_id, id, try stored.stays.get(id)))
   views.sorted_by(view => view.arrived_at)
 }
 
-type Change<T> = pure fn(edit History) -> T fails Refusal | error.Error
+// A change returns the stays that it replaced, and what it put in their place.
+type Change = pure fn(edit History) -> Difference fails Refusal | error.Error
 
-fn update<T: Owned>(edit tx: Tx, piece_id: Int, change: Change<T>) -> T {
+fn update(edit tx: Tx, piece_id: Int, change: Change) -> Difference {
   key = db_group.key(["{piece_id}"])
   (answer, _) = db_group.update(edit tx, key, History {}, declare_tables, is_valid, stored => {
-    keep_sound(edit stored, change)
+    keep_rules(edit stored, change)
   }) catch Refusal(refusal) {
     fail error_for(refusal)
   }
@@ -89,11 +146,27 @@ fn declare_tables(edit stored: History, edit tables: db_group.Tables) {
 
 fn is_valid(stored: History) -> Bool { stored.fault() is none }
 
-// This is proved for each change that the program passes, including any that's added later.
-fn keep_sound<T: Owned>(edit stored: History, change: Change<T>) -> T {
+// These are proved for each change that the program passes, including any that's added later.
+fn keep_rules(edit stored: History, change: Change) -> Difference {
   claim if succeeds and history.is_sound(old stored) { history.is_sound(stored) }
 
+  // Nothing that was recorded is lost. A stay is left as it was, or it's ended by the piece's next
+  // move, or it's returned to be kept.
+  claim if succeeds {
+    every id, was in (old stored).stays {
+      stored.stays.get(id) == some(was)
+        or is_ended_by_move(stored, id, was)
+        or lists(result.before, id, was)
+    }
+  }
+
   change(edit stored)
+}
+
+spec fn is_ended_by_move(stored: History, id: Int, was: Stay) -> Bool {
+  was.left_at is none and any _, next in stored.stays {
+    stored.stays.get(id) == some(Stay { ..was, left_at: next.arrived_at })
+  }
 }
 
 fn error_for(refusal: Refusal) -> error.Error {
