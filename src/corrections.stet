@@ -39,6 +39,16 @@ data Amendment {
 
 Amendment is Json { null_is_none = false }
 
+// `now` has each field that the amendment gives, and the rest of `was`.
+spec fn is_amended(was: Stay, given: Amendment, now: Stay) -> Bool {
+  now.recorded_by == was.recorded_by
+    and now.place_id == (given.place_id else was.place_id)
+    and now.arrived_at == (given.arrived_at else was.arrived_at)
+    and now.left_at == (if given.left_at is some(left_at) { left_at } else { was.left_at })
+    and now.moved_by == (given.moved_by else was.moved_by)
+    and now.note == (given.note else was.note)
+}
+
 fn Amendment.applied_to(self, stay: Stay) -> Stay {
   Stay {
     place_id: @place_id else stay.place_id,
@@ -56,6 +66,15 @@ data Addition is Json {
   left_at: Instant? = none,
   moved_by: Name? = none,
   note: Note = "",
+}
+
+spec fn is_added(given: Addition, recorded_by: Str, stay: Stay) -> Bool {
+  stay.recorded_by == recorded_by
+    and stay.place_id == given.place_id
+    and stay.arrived_at == given.arrived_at
+    and stay.left_at == given.left_at
+    and stay.moved_by == (given.moved_by else recorded_by)
+    and stay.note == given.note
 }
 
 fn Addition.to_stay(self, recorded_by: Str) -> Stay {
@@ -82,20 +101,53 @@ data Correction is Json, Row {
 Correction is row_ids.Searchable { skip stays }
 
 fn correct(registrar: Registrar, edit tx: Tx, id: Int, new: NewCorrection) -> Created<Correction> {
+  // The changes that are made are those of this request, once it has been checked.
+  claim before NewCorrection.changes_to(given, _, _, name) {
+    given == new
+      and NewCorrection.check(new) returned _
+      and (last access.name_of(_, registrar.id) returned found and found == name)
+  }
+
+  claim before History.correct(_, changes) {
+    last NewCorrection.changes_to returned wanted and identical(wanted, changes)
+  }
+
+  // It corrects this piece once, and saves what that replaced, signed with the caller's name.
+  claim before stays.correct(_, _, piece_id, _) { piece_id == id and stays.correct never called }
+  claim if succeeds { stays.correct returned _ and keep_record returned _ }
+  claim before keep_record(_, _, piece_id, reason, name, difference) {
+    piece_id == id
+      and reason == new.reason
+      and (last access.name_of(_, registrar.id) returned found and found == name)
+      and (last stays.correct returned made and made == difference)
+  }
+
   _ = pieces.find(registrar, edit tx, id)
   new.check()
   place_ids = new.amend.filter_map(each => each.place_id) + new.add.map(each => each.place_id)
   for place_id in Set.of(place_ids) { places.check_exists(registrar, edit tx, place_id) }
 
   name = access.name_of(edit tx, registrar.id)
-  var added = Changes()
-  for addition in new.add { added[stays.new_id(edit tx)] = addition.to_stay(name) }
+  var new_ids = List<Int>()
+  for _ in new.add { new_ids.push(stays.new_id(edit tx)) }
 
-  difference = stays.correct(registrar, edit tx, id, stored => new.changes_to(stored, added))
-  Created(row.required(tx.execute_one<Correction>("""
+  difference =
+    stays.correct(registrar, edit tx, id, stored => new.changes_to(stored, new_ids, name))
+  Created(keep_record(registrar, edit tx, id, new.reason, name, difference))
+}
+
+fn keep_record(
+  registrar: Registrar,
+  edit tx: Tx,
+  piece_id: Int,
+  reason: Str,
+  name: Str,
+  difference: Difference,
+) -> Correction {
+  row.required(tx.execute_one<Correction>("""
     insert into {access.corrections(registrar)} (piece_id, reason, corrected_by, corrected_at, stays)
-    values ({id}, {new.reason}, {name}, {Clock.now()}, {json.AsText(difference)}) returning *
-    """)))
+    values ({piece_id}, {reason}, {name}, {Clock.now()}, {json.AsText(difference)}) returning *
+    """))
 }
 
 fn NewCorrection.check(self) {
@@ -114,8 +166,36 @@ fn NewCorrection.check(self) {
   }
 }
 
-fn NewCorrection.changes_to(self, stored: History, added: Changes) -> Changes {
-  var changes = copy added
+// `new_ids` has an unused id for each addition.
+fn NewCorrection.changes_to(self, stored: History, new_ids: [Int], recorded_by: Str) -> Changes {
+  require new_ids.size == @add.size
+
+  claim succeeds
+    == (@amend.all(each => stored.stays.has(each.id)) and @remove.all(id => stored.stays.has(id)))
+
+  // Each change is one that was asked for.
+  claim if succeeds {
+    every id, change in result {
+      if change is some(stay) {
+        is_new = any at, given in @add { new_ids[at] == id and is_added(given, recorded_by, stay) }
+        is_new or any given in @amend {
+          given.id == id and stored.stays.get(id) is some(was) and is_amended(was, given, stay)
+        }
+      } else {
+        @remove.has(id)
+      }
+    }
+  }
+
+  // No stay that it names is left out.
+  claim if succeeds {
+    new_ids.all(id => result.has(id))
+      and @amend.all(each => result.has(each.id))
+      and @remove.all(id => result.has(id))
+  }
+
+  var changes = Changes()
+  for at, addition in @add { changes[new_ids[at]] = addition.to_stay(recorded_by) }
   for amendment in @amend {
     changes[amendment.id] = amendment.applied_to(stay_in(stored, amendment.id))
   }

@@ -70,6 +70,48 @@ test "an amendment changes only the fields that it gives" {
   })
 }
 
+test "an added stay has the mover and the note that it was given" {
+  with_two_stays(g => {
+    (_, rita) = scenes.add_person(g.desk, "rita", "registrar")
+    given = addition(g.lab, day(-4), day(-3)).replace(">", ",'moved_by':'Bo','note':'Torn'>")
+    expect send(rita, g.piece, "'add':[{given},{addition(g.lab, day(-2), day(-1))}]").status()
+      == 201
+    expect send(rita, g.piece, "'amend':[<'id':1,'note':'Seen'>]").status() == 201
+    expect test_db.rows("select moved_by, recorded_by, note from stay order by arrived_at") == [
+      ["Bo", "rita", "Torn"],
+      ["rita", "rita", ""],
+      ["admin", "admin", "Seen"],
+      ["admin", "admin", ""],
+    ]
+  })
+}
+
+test "a piece lists its own corrections, oldest first, and no other piece's" {
+  with_gallery(g => {
+    pieces = [g.piece, scenes.add_piece(g.desk, "1987.12"), scenes.add_piece(g.desk, "2001.7")]
+    for n, at in [1, 0, 2, 1] {
+      _ = send(g.desk, pieces[at], "'add':[{addition(g.lab, day(n), day(n + 1))}]")
+    }
+
+    found = pieces.map(piece => scenes.listed(g.desk.get("/pieces/{piece}/corrections"), "id"))
+    expect found == [[2], [1, 4], [3]]
+    expect g.desk.get("/pieces/999/corrections").status() == 404
+  })
+}
+
+test "a correction's record keeps times to the microsecond" {
+  with_two_stays(g => {
+    for n in [1, 2] {
+      _ = send(g.desk, g.piece, "'amend':[<'id':2,'arrived_at':'{day(10) + 1us * n}'>]")
+    }
+
+    kept = g.desk.get("/pieces/{g.piece}/corrections")
+    expect kept.text_at("items.1.stays.before.0.arrived_at") == "2020-01-10T00:00:00.000001Z"
+    expect kept.text_at("items.1.stays.after.0.arrived_at") == "2020-01-10T00:00:00.000002Z"
+    expect kept.is_time_near("items.1.corrected_at", 0s)
+  })
+}
+
 test "a removed stay leaves a gap, until the one before it is reopened" {
   with_two_stays(g => {
     desk = g.desk.with_header("idempotency-key", "form 9")

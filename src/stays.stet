@@ -100,6 +100,11 @@ fn make_changes(edit stored: History, piece_id: Int, changes: Changes) -> Differ
       and is_excerpt(result.after, piece_id, stored, changes.keys())
   }
 
+  // It changes no stay without returning what that was.
+  claim every id, was in (old stored).stays {
+    stored.stays.get(id) == some(was) or succeeds and lists(result.before, id, was)
+  }
+
   before = views_of(piece_id, stored, changes.keys())
   stored.correct(changes)
   Difference { before, after: views_of(piece_id, stored, changes.keys()) }
