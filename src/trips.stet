@@ -82,6 +82,24 @@ fn locate(courier: OnTrip, edit tx: Tx) -> Sighting {
 data Arrival is Json { at: Instant? = none, note: Note = "" }
 
 fn record_arrival(courier: OnTrip, edit tx: Tx, arrival: Arrival) -> Created<StayView> {
+  claim if succeeds { stays.record_move returned _ }
+
+  // A courier can move only their trip's piece, to its borrower, and not before it began.
+  claim before stays.record_move(_, piece_id, next) {
+    piece_id == courier.trip.piece_id
+      and next.place_id == courier.trip.place_id
+      and next.arrived_at >= courier.trip.starts_at
+  }
+
+  // It records the time and the note that were sent, signed with the courier's name.
+  claim before stays.record_move(_, _, next) {
+    next.arrived_at == (arrival.at else next.arrived_at)
+      and next.note == arrival.note
+      and next.moved_by == next.recorded_by
+      and (last access.name_of(_, courier.trip.courier_id) returned name
+        and next.recorded_by == name)
+  }
+
   arrived_at = arrival.at else Clock.now()
   fields.check_has_happened("at", arrived_at)
   if arrived_at < courier.trip.starts_at {

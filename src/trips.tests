@@ -30,6 +30,18 @@ test "a courier sees their piece, and records its arrival at the borrower" {
   })
 }
 
+test "an arrival is saved with its note and the courier's name, even if that's a registrar" {
+  role = each("courier", "registrar")
+  with_gallery(g => {
+    (id, cleo) = add_person(g.desk, "cleo", role)
+    trip = try_add_trip(g, id, day(1), Clock.now() + 1h).int_at("id")
+    reply = cleo.post("/trips/{trip}/arrival", `{"note":"Crate dented"}`)
+    expect reply.text_at("note") == "Crate dented" and reply.is_time_near("arrived_at", 0s)
+    expect reply.text_at("moved_by") == "cleo" and reply.text_at("recorded_by") == "cleo"
+    expect g.desk.get("/pieces/{g.piece}/stays").json_at("items") == "[{reply.body}]"
+  })
+}
+
 fn expect_no_access(courier: scenarios.TestClient, trip: Int) {
   expect courier.get("/trips/{trip}/location").status() == 404
   expect courier.post("/trips/{trip}/arrival", `{}`).status() == 404
