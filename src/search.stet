@@ -8,6 +8,7 @@ import server/http
 import server/verbs { Verbs }
 import ./access { Registrar }
 import ./fields { Instant, Paging }
+import ./time_filter
 
 pub fn add_routes(edit router: http.Router<Text>) { router.read("GET /moves", search_moves) }
 
@@ -28,6 +29,8 @@ data Move is Row {
 
 Move is Json { writes_null = true }
 
+data TimedMove is Row { move: Move, at_micros: Int }
+
 fn moves_table(registrar: Registrar, place_id: Int?) -> db_query.Table {
   stays = access.stays(registrar)
 
@@ -40,10 +43,11 @@ fn moves_table(registrar: Registrar, place_id: Int?) -> db_query.Table {
     )
   }
 
-  rows: sql.Rows<Move> = """
+  rows: sql.Rows<TimedMove> = """
     select stay.id, stay.piece_id, piece.accession_number, piece.title,
       previous.place_id as from_place_id, stay.place_id as to_place_id, stay.arrived_at as at,
-      stay.moved_by, stay.recorded_by, stay.note
+      stay.moved_by, stay.recorded_by, stay.note,
+      (extract(epoch from stay.arrived_at) * 1000000)::bigint as at_micros
     from {candidates} stay
     join {access.pieces(registrar)} piece on piece.id = stay.piece_id
     left join {stays} previous
@@ -59,6 +63,7 @@ fn moves_table(registrar: Registrar, place_id: Int?) -> db_query.Table {
       column("from_place_id", :int),
       column("to_place_id", :int),
       column("at", :time),
+      column("at_micros", :int),
       column("moved_by", :text),
       column("recorded_by", :text),
       column("note", :text),
@@ -89,8 +94,8 @@ fn Search.filter(self) -> Filter {
     terms.push(:any_of(people.map(who => filters.compare(who, :contains, :text(name)))))
   }
 
-  if @since is some(at) { terms.push(filters.compare("at", :at_least, :time(at))) }
-  if @before is some(at) { terms.push(filters.compare("at", :less, :time(at))) }
+  if @since is some(at) { terms.push(time_filter.compare("at", :at_least, at)) }
+  if @before is some(at) { terms.push(time_filter.compare("at", :less, at)) }
 
   :all_of(terms)
 }

@@ -53,3 +53,18 @@ test "a page can end between two moves at the same instant" {
     expect g.found("after={next}") == [2, 1]
   })
 }
+
+test "moves in the year 0 are found by time, and listed a page at a time" {
+  with_gallery(g => {
+    times = ["0000-01-01T00:00:00Z", "0000-12-31T23:59:59.999999Z", "0001-01-01T00:00:00Z"]
+    for at, place in [g.vault, g.hall, g.lab] {
+      body = json.object().put("place_id", place).put("at", times[at]).finish()
+      expect g.desk.post("/pieces/{g.piece}/moves", body).status() == 201
+    }
+
+    expect times.map(at => g.found("since={at}")) == [[3, 2, 1], [3, 2], [3]]
+    expect times.map(at => g.found("before={at}")) == [[], [1], [2, 1]]
+    expect g.found("since=9999-12-31T23:59:59.999999Z") == []
+    expect g.found("after={g.desk.get("/moves?limit=2").text_at("next")}") == [1]
+  })
+}
