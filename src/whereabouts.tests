@@ -1,4 +1,5 @@
 import keys { KeyChecks }
+import time
 import server/scenarios
 import ./scenes { day, move, pieces_in, place_at, with_gallery }
 
@@ -40,6 +41,28 @@ test "a room lists what was in it at that instant, and nothing else" {
     path = "/places/{g.hall}/contents?at={day(4)}&limit=1"
     next = g.desk.get(path).text_at("next")
     expect g.desk.get("{path}&after={next}").int_at("items.0.piece_id") == other
+  })
+}
+
+// The filter is proved, but not the SQL that it becomes. That only compares times, so this asks
+// just before, at and after each end of a stay that has ended, a gap, and an open stay.
+test "each microsecond has the one stay that contains it, and the rooms agree" {
+  text = each("2020-01-01T00:00:00Z", "0000-06-01T00:00:00Z", "0000-12-31T23:59:59.999996Z")
+  start = time.parse(text) else panic("it's a time")
+  with_gallery(g => {
+    at = List.filled_by(9, n => start + 1us * n)
+    _ = move(g.desk, g.piece, g.vault, at[1])
+    _ = move(g.desk, g.piece, g.hall, at[4])
+    _ = move(g.desk, g.piece, g.vault, at[5])
+    _ = move(g.desk, g.piece, g.lab, at[7])
+    _ = g.desk.post("/pieces/{g.piece}/corrections", `{"reason":"Never put back","remove":[3]}`)
+
+    expected: List<Int?> = [none, g.vault, g.vault, g.vault, g.hall, none, none, g.lab, g.lab]
+    expect at.map(instant => place_at(g.desk, g.piece, instant)) == expected
+    for room in [g.vault, g.hall, g.lab] {
+      expect at.map(instant => pieces_in(g.desk, room, instant) == [g.piece])
+        == expected.map(place => place == room)
+    }
   })
 }
 
