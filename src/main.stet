@@ -6,6 +6,7 @@ import system
 import server/account
 import server/config
 import server/db { Db }
+import server/db_group
 import server/http
 import server/members
 import server/members_sql
@@ -19,10 +20,42 @@ import ./moves
 import ./pieces
 import ./places
 import ./search
+import ./stays
 import ./trips
 import ./whereabouts
 
+// A history is written only by these three handlers, each through the functions whose claims cover
+// it. So a new route can't change a stay without keeping what it replaced.
+claim never uses db_group.update except [stays.update]
+claim never uses stays.update except [stays.record_move, stays.correct]
+claim never uses stays.record_move except [moves.record_move, trips.record_arrival]
+claim never uses stays.correct except [corrections.correct]
+
+// Nothing else writes to the database, apart from these, which each have tables of their own.
+claim never uses Db.write except [
+  stays.update,
+  stays.new_id,
+  corrections.keep_record,
+  pieces.add_piece,
+  places.add_place,
+  trips.add_trip,
+  trips.cancel_trip,
+]
+
+// Every route that isn't listed is for registrars alone.
+spec fn may_have_entry(route: Str, entry: http.Entry) -> Bool {
+  match route {
+    "POST /login" | "POST /join" | "GET /healthz" => true
+    "POST /logout" | "POST /password" | "GET /trips/:id/location" | "POST /trips/:id/arrival" =>
+      entry is :credential
+    "GET /trips" => entry is :maybe_staff
+    else => entry is :staff
+  }
+}
+
 fn add_routes(edit router: http.Router<Text>) {
+  claim before http.Router.adds(_, route, _) { may_have_entry(route.text, route.entry) }
+
   accounts.add_routes(edit router)
   places.add_routes(edit router)
   pieces.add_routes(edit router)
