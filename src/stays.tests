@@ -1,116 +1,306 @@
-// Compares the service with a model, which is a calendar of where the piece is on each day.
-import json
+// Compares the service with a model, which is a calendar of where each piece is on each day. Two
+// registrars and a courier change two pieces. The model uses none of the service's types or code.
+import json { Json }
 import keys { KeyChecks }
-import server/scenarios { Reply }
-import ./scenes { Gallery, day, with_gallery }
+import server/scenarios { TestClient }
+import ./scenes { day, with_gallery }
 
 with scenarios
 with Keys, KeyChecks = scenes.fake_keys()
 
+// ## What's generated
+
 type Day = Int where 0 <= it <= 6
-type Room = Int where 0 <= it <= 2
-type Pick = Int where 0 <= it <= 3
+type Room = Int where 0 <= it <= 3
+type Work = Int where 0 <= it <= 1
+type Desk = admin | rita
+type Remark = crated | torn
+
+table Mover | full_name: Str {
+  bo        | "Bo Lind"
+  crew      | "RITA'S crew"
+}
 
 // `to` is the first day that the piece is gone.
-data Visit { room: Room, from: Day, to: Day? }
+data Visit { room: Room, from: Day, to: Day?, mover: Mover?, remark: Remark? }
+data Patch { room: Room?, from: Day?, to: Day??, mover: Mover?, remark: Remark? }
 
-// A Pick chooses one of the stays that there are at the time.
-type Edit = add(Visit) | amend(Pick, Visit) | remove(Pick)
-type Step = move(Room, Day) | correct(Edit) | correct_two(Edit, Edit)
+// A Pick chooses one of the stays that the piece has at the time.
+type Pick = Int where 0 <= it <= 3
+type Edit = add(Visit) | amend(Pick, Patch) | remove(Pick)
 
-type Model = Map<Int, Visit>
+// A move has no end, so its `to` is ignored.
+type Step =
+  | move(Desk, Work, Visit)
+  | arrive(Day, Remark?)
+  | correct(Desk, Work, Edit)
+  | correct_two(Desk, Work, Edit, Edit)
 
-fn rooms_on(model: Model, n: Int) -> List<Room> {
-  model.values().filter(visit => visit.from <= n < (visit.to else 99)).map(visit => visit.room)
+// ## The model
+
+// A stay. Its id is 0 until the service has chosen one.
+data Entry is Json {
+  id: Int,
+  piece_id: Int,
+  place_id: Int,
+  arrived_at: Moment,
+  left_at: Moment?,
+  moved_by: Text,
+  recorded_by: Text,
+  note: Text,
 }
 
-fn is_possible(model: Model) -> Bool {
-  has_time = model.all((_, visit) => visit.from < (visit.to else 99))
-  has_time and [0, 1, 2, 3, 4, 5, 6].all(n => rooms_on(model, n).size <= 1)
+data Replaced { before: List<Entry>, after: List<Entry> }
+data Record is Json { piece_id: Int, reason: Text, corrected_by: Text, stays: Replaced }
+
+data Model { entries: List<Entry> = [], records: List<Record> = [] }
+
+const much_later = day(99)
+
+fn Entry.is_on(self, date: Moment) -> Bool { @arrived_at <= date < (@left_at else much_later) }
+
+fn entries_on(entries: [Entry], piece: Int, date: Moment) -> List<Entry> {
+  entries.filter(entry => entry.piece_id == piece and entry.is_on(date))
 }
 
-fn Gallery.room(self, room: Room) -> Int { [@hall, @vault, @lab][room] }
-
-fn Gallery.try_move(self, edit model: Model, room: Room, n: Day) {
-  var next = copy model
-  for _, edit visit in next {
-    if visit.to is none { visit.to = n }
-  }
-
-  next[-1] = Visit { room, from: n, to: none }
-  goes_elsewhere = not rooms_on(model, 98).has(room)
-  reply = scenes.move(@desk, @piece, @room(room), day(n))
-  expect reply.status() == if is_possible(next) and goes_elsewhere { 201 } else { 409 }
-  if reply.status() == 201 { model = @with_stored_ids(next) }
+fn is_possible(entries: [Entry], piece: Int) -> Bool {
+  has_time = entries.all(entry => entry.is_on(entry.arrived_at))
+  has_time and [0, 1, 2, 3, 4, 5, 6].all(n => entries_on(entries, piece, day(n)).size <= 1)
 }
 
-fn Gallery.members_of(self, visit: Visit) -> Text {
-  left_at = if visit.to is some(to) { json.encode(day(to)) } else { "null" }
-  "\"place_id\":{@room(visit.room)},\"arrived_at\":\"{day(visit.from)}\",\"left_at\":{left_at}"
+fn in_order(entries: [Entry]) -> List<Entry> { entries.sorted_by(entry => entry.arrived_at) }
+
+// ## Taking each step in both
+
+// The courier, cleo, takes the second piece to the last room, on a trip that begins on day 2.
+data World {
+  desks: List<TestClient>,
+  courier: TestClient,
+  trip: Int,
+  pieces: List<Int>,
+  rooms: List<Int>,
 }
 
-fn Gallery.try_correction(self, edit model: Model, edits: [Edit]) {
-  var next = copy model, unused = model.keys()
-  var added = List<Text>(), amended = List<Text>(), removed = List<Int>()
-  for at, each_edit in edits {
-    match each_edit {
-      :add(visit) => {
-        next[-1 - at] = visit
-        added.push("\{{@members_of(visit)}}")
-      }
-      :amend(pick, visit) => if not unused.is_empty() {
-        id = unused.remove(pick % unused.size)
-        next[id] = visit
-        amended.push("\{\"id\":{id},{@members_of(visit)}}")
-      }
-      :remove(pick) => if not unused.is_empty() {
-        id = unused.remove(pick % unused.size)
-        _ = next.swap_remove(id)
-        removed.push(id)
-      }
-    }
-  }
-
-  reply = @desk.post(
-    "/pieces/{@piece}/corrections",
-    """
-      \{"reason":"Late form","add":[{added.join(",")}],"amend":[{amended.join(",")}],
-      "remove":{json.encode(removed)}}
-      """,
-  )
-  is_empty = added.is_empty() and amended.is_empty() and removed.is_empty()
-  expect reply.status() == if is_empty { 400 } else if is_possible(next) { 201 } else { 409 }
-  if reply.status() == 201 { model = @with_stored_ids(next) }
-}
-
-// The service chooses the ids, and lists the stays in order of time.
-fn Gallery.with_stored_ids(self, model: Model) -> Model {
-  ids = scenes.listed(@desk.get("/pieces/{@piece}/stays"), "id")
-  visits = model.values().sorted_by(visit => visit.from)
-  expect ids.size == visits.size
-  Map.of_pairs(List.filled_by(ids.size, i => (ids[i], visits[i])))
-}
-
-test "moves and corrections agree with a calendar" (steps: [Step; 12]) {
-  set_time_limit(5m)
+fn with_world(scene: fn(World)) {
   with_gallery(g => {
-    var model = Model()
-    for at, step in steps {
-      match step {
-        :move(room, n) => g.try_move(edit model, room, n)
-        :correct(only) => g.try_correction(edit model, [only])
-        :correct_two(first, second) => g.try_correction(edit model, [first, second])
-      }
-
-      if at % 4 == 3 { g.expect_same_as(model) }
-    }
+    (_, rita) = scenes.add_person(g.desk, "rita", "registrar")
+    (id, courier) = scenes.add_person(g.desk, "cleo", "courier")
+    lent = scenes.Gallery { ..copy g, piece: scenes.add_piece(g.desk, "1987.12") }
+    scene(World {
+      desks: [g.desk, rita],
+      courier,
+      trip: scenes.try_add_trip(lent, id, day(2), Clock.now() + 1h).int_at("id"),
+      pieces: [g.piece, lent.piece],
+      rooms: [g.hall, g.vault, g.lab, g.borrower],
+    })
   })
 }
 
-fn Gallery.expect_same_as(self, model: Model) {
-  for n in -1..=6 {
-    place = rooms_on(model, n).first().map(room => @room(room))
-    expect scenes.place_at(@desk, @piece, day(n)) == place
-    expect (scenes.pieces_in(@desk, @hall, day(n)) == [@piece]) == (place == @hall)
+// The fields of a move, an arrival, an addition or an amendment. One that's none isn't sent.
+data Sent is Json {
+  id: Int? = none,
+  place_id: Int? = none,
+  at: Moment? = none,
+  arrived_at: Moment? = none,
+  left_at: Moment?? = none,
+  moved_by: Text? = none,
+  note: Text? = none,
+}
+
+data SentCorrection is Json {
+  reason: Text,
+  add: List<Sent> = [],
+  amend: List<Sent> = [],
+  remove: List<Int> = [],
+}
+
+fn World.sent_for(self, patch: Patch) -> Sent {
+  Sent {
+    place_id: patch.room.map(room => @rooms[room]),
+    arrived_at: patch.from.map(n => day(n)),
+    left_at: if patch.to is some(to) { some(to.map(n => day(n))) } else { none },
+    moved_by: patch.mover.map(mover => Text(mover.full_name)),
+    note: patch.remark.map(remark => Text(remark.name)),
   }
+}
+
+fn World.entry_for(self, name: Str, work: Work, visit: Visit) -> Entry {
+  Entry {
+    id: 0,
+    piece_id: @pieces[work],
+    place_id: @rooms[visit.room],
+    arrived_at: day(visit.from),
+    left_at: visit.to.map(n => day(n)),
+    moved_by: visit.mover?.full_name else name,
+    recorded_by: name,
+    note: visit.remark?.name else "",
+  }
+}
+
+fn Visit.as_patch(self) -> Patch {
+  Patch { room: @room, from: @from, to: @to.map(n => some(n)), mover: @mover, remark: @remark }
+}
+
+fn Entry.apply(edit self, sent: Sent) {
+  if sent.place_id is some(place_id) { @place_id = place_id }
+  if sent.arrived_at is some(arrived_at) { @arrived_at = arrived_at }
+  if sent.left_at is some(left_at) { @left_at = left_at }
+  if sent.moved_by is some(moved_by) { @moved_by = moved_by }
+  if sent.note is some(note) { @note = note }
+}
+
+fn World.take(self, edit model: Model, step: Step) {
+  match step {
+    :move(desk, work, visit) => {
+      sent = Sent {
+        ..@sent_for(visit.as_patch()),
+        at: day(visit.from),
+        arrived_at: none,
+        left_at: none,
+      }
+
+      reply = @desks[Int(desk)].post("/pieces/{@pieces[work]}/moves", json.encode(sent))
+      model.expect_move(@entry_for(desk.name, work, Visit { ..visit, to: none }), reply)
+    }
+    :arrive(n, remark) => {
+      sent = Sent { at: day(n), note: remark.map(each_remark => Text(each_remark.name)) }
+      reply = @courier.post("/trips/{@trip}/arrival", json.encode(sent))
+      visit = Visit { room: 3, from: n, to: none, mover: none, remark }
+      if n < 2 {
+        expect reply.status() == 400
+      } else {
+        model.expect_move(@entry_for("cleo", 1, visit), reply)
+      }
+    }
+    :correct(desk, work, only) => @try_correction(edit model, desk, work, [only])
+    :correct_two(desk, work, first, second) =>
+      @try_correction(edit model, desk, work, [first, second])
+  }
+}
+
+fn Model.expect_move(edit self, next: Entry, reply: scenarios.Reply) {
+  var entries = copy @entries, goes_elsewhere = true
+  for edit entry in entries {
+    if entry.piece_id == next.piece_id and entry.left_at is none {
+      entry.left_at = next.arrived_at
+      goes_elsewhere = entry.place_id != next.place_id
+    }
+  }
+
+  is_allowed = goes_elsewhere and is_possible(entries + [next], next.piece_id)
+  expect reply.status() == if is_allowed { 201 } else { 409 }
+  if not is_allowed { return }
+
+  saved = Entry { ..next, id: reply.int_at("id") }
+  expect json.decode<Entry>(reply.body) == saved
+  @entries = entries + [saved]
+}
+
+fn World.try_correction(self, edit model: Model, desk: Desk, work: Work, edits: [Edit]) {
+  piece_id = @pieces[work]
+  var sent = SentCorrection { reason: "Form {model.records.size}" }
+  var untouched = model.entries.filter(entry => entry.piece_id == piece_id)
+  var before = List<Entry>(), after = List<Entry>()
+  for each_edit in edits {
+    match each_edit {
+      :add(visit) => {
+        sent.add.push(@sent_for(visit.as_patch()))
+        after.push(@entry_for(desk.name, work, visit))
+      }
+      :amend(pick, patch) => if not untouched.is_empty() {
+        var entry = untouched.remove(pick % untouched.size)
+        before.push(entry)
+        sent.amend.push(Sent { ..@sent_for(patch), id: entry.id })
+        entry.apply(@sent_for(patch))
+        after.push(entry)
+      }
+      :remove(pick) => if not untouched.is_empty() {
+        entry = untouched.remove(pick % untouched.size)
+        before.push(entry)
+        sent.remove.push(entry.id)
+      }
+    }
+  }
+
+  reply = @desks[Int(desk)].post("/pieces/{piece_id}/corrections", json.encode(sent))
+  is_empty = before.is_empty() and after.is_empty()
+  is_allowed = is_possible(untouched + after, piece_id)
+  expect reply.status() == if is_empty { 400 } else if is_allowed { 201 } else { 409 }
+  if reply.status() != 201 { return }
+
+  after = in_order(after)
+  for at, edit entry in after {
+    if entry.id == 0 { entry.id = reply.int_at("stays.after.{at}.id") }
+  }
+
+  stays = Replaced { before: in_order(before), after }
+  record = Record { piece_id, reason: sent.reason, corrected_by: desk.name, stays }
+  expect json.decode<Record>(reply.body) == record
+  model.entries = model.entries.filter(entry => not before.has(entry)) + after
+  model.records.push(record)
+}
+
+// ## Asking both
+
+data Listed<T> { items: List<T>, next: Text? = none }
+Listed<T: Json> is Json
+
+// The pages are short, so that most lists have several.
+fn World.every_item<T: Json + Owned + Copy>(self, path: Str, query: Str = "") -> List<T> {
+  var items = List<T>(), after = ""
+  loop {
+    page = json.decode<Listed<T>>(@desks[0].get("{path}?limit=3&after={after}&{query}").body)
+    after = page.next else return items + page.items
+    items += page.items
+  }
+}
+
+data PlaceId { id: Int }
+data Located is Json { at: Moment, place: PlaceId?, stay: Entry? }
+data Present is Json { piece_id: Int, stay_id: Int, arrived_at: Moment, left_at: Moment? }
+
+fn World.expect_same_as(self, model: Model) {
+  for piece in @pieces {
+    entries = model.entries.filter(entry => entry.piece_id == piece)
+    expect @every_item<Entry>("/pieces/{piece}/stays") == in_order(entries)
+    records = model.records.filter(record => record.piece_id == piece)
+    expect @every_item<Record>("/pieces/{piece}/corrections") == records
+  }
+
+  for n in -1..=6 { @expect_same_on(model, day(n)) }
+
+  now = entries_on(model.entries, @pieces[1], day(98)).first()
+  seen = @courier.get("/trips/{@trip}/location").json_at("since")
+  expect seen == if now is some(entry) { json.encode(entry.arrived_at) } else { "null" }
+}
+
+fn World.expect_same_on(self, model: Model, date: Moment) {
+  for piece in @pieces {
+    stay = entries_on(model.entries, piece, date).first().map(entry => copy entry)
+    expect json.decode<Located>(@desks[0].get("/pieces/{piece}/location?at={date}").body)
+      == Located { at: date, place: stay.map(entry => PlaceId { id: entry.place_id }), stay }
+  }
+
+  for room in @rooms {
+    here = model.entries.filter(entry => entry.place_id == room and entry.is_on(date))
+    expected = here.sorted_by(entry => entry.piece_id).map(entry => Present {
+      piece_id: entry.piece_id,
+      stay_id: entry.id,
+      arrived_at: entry.arrived_at,
+      left_at: entry.left_at,
+    })
+
+    expect @every_item<Present>("/places/{room}/contents", "at={date}") == expected
+  }
+}
+
+test "moves and corrections agree with a calendar" (steps: [Step; 18]) {
+  set_time_limit(5m)
+  with_world(world => {
+    var model = Model {}
+    for at, step in steps {
+      world.take(edit model, step)
+      if at % 6 == 5 { world.expect_same_as(model) }
+    }
+  })
 }
