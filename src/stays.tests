@@ -36,6 +36,21 @@ type Step =
   | correct(Desk, Work, Edit)
   | correct_two(Desk, Work, Edit, Edit)
 
+table Word | typed: Str {
+  in_mover | "LIND"
+  in_both  | "rita"
+  courier  | "cleo"
+  admin    | "dmi"
+}
+
+data Question {
+  work: Work? = none,
+  room: Room? = none,
+  word: Word? = none,
+  since: Day? = none,
+  before: Day? = none,
+}
+
 // ## The model
 
 // A stay. Its id is 0 until the service has chosen one.
@@ -294,7 +309,84 @@ fn World.expect_same_on(self, model: Model, date: Moment) {
   }
 }
 
-test "moves and corrections agree with a calendar" (steps: [Step; 18]) {
+data Found is Json {
+  id: Int,
+  piece_id: Int,
+  accession_number: Text,
+  from_place_id: Int?,
+  to_place_id: Int,
+  at: Moment,
+  moved_by: Text,
+  recorded_by: Text,
+  note: Text,
+}
+
+// Returns every move, newest first. Each comes from wherever its piece was on the day before.
+fn World.moves_in(self, model: Model) -> List<Found> {
+  moves = model.entries.map(entry => Found {
+    id: entry.id,
+    piece_id: entry.piece_id,
+    accession_number: if entry.piece_id == @pieces[0] { "1921.4" } else { "1987.12" },
+    from_place_id: entries_on(model.entries, entry.piece_id, entry.arrived_at - 24h)
+      .first()?.place_id,
+    to_place_id: entry.place_id,
+    at: entry.arrived_at,
+    moved_by: entry.moved_by,
+    recorded_by: entry.recorded_by,
+    note: entry.note,
+  })
+
+  moves.sorted_by(found => (found.at, found.id)).reversed()
+}
+
+fn World.expect_same_search(self, model: Model, question: Question) {
+  var moves = @moves_in(model), terms = List<Text>()
+  if question.work is some(work) {
+    terms.push("piece_id={@pieces[work]}")
+    moves.retain(found => found.piece_id == @pieces[work])
+  }
+
+  if question.room is some(room) {
+    terms.push("place_id={@rooms[room]}")
+    moves.retain(found => found.from_place_id == @rooms[room] or found.to_place_id == @rooms[room])
+  }
+
+  if question.word is some(word) {
+    terms.push("person={word.typed}")
+    part = word.typed.lower_ascii()
+    moves.retain(found => "{found.moved_by} {found.recorded_by}".lower_ascii().contains(part))
+  }
+
+  if question.since is some(n) {
+    terms.push("since={day(n)}")
+    moves.retain(found => found.at >= day(n))
+  }
+
+  if question.before is some(n) {
+    terms.push("before={day(n)}")
+    moves.retain(found => found.at < day(n))
+  }
+
+  expect @every_item<Found>("/moves", terms.join("&")) == moves
+}
+
+// Generated questions mostly have several terms, and so find little.
+fn plain_questions() -> List<Question> {
+  var questions: List<Question> = [
+    Question {},
+    Question { work: 0 },
+    Question { work: 1 },
+    Question { since: 3 },
+    Question { before: 3 },
+  ]
+  for room in 0..=3 { questions.push(Question { room }) }
+  questions + Word.all.map(word => Question { word })
+}
+
+test "moves, corrections and searches agree with a calendar" (
+  steps: [Step; 18],
+  questions: [Question; 6],
+) {
   set_time_limit(5m)
   with_world(world => {
     var model = Model {}
@@ -302,5 +394,7 @@ test "moves and corrections agree with a calendar" (steps: [Step; 18]) {
       world.take(edit model, step)
       if at % 6 == 5 { world.expect_same_as(model) }
     }
+
+    for question in plain_questions() + questions { world.expect_same_search(model, question) }
   })
 }
