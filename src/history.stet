@@ -21,7 +21,7 @@ pub type Refusal =
   | no_time(Moment)        // The stay that begins then would end before it began, or as it began.
   | two_places(Moment)     // Two stays would contain this instant.
   | already_there(Int)     // A move is to the place of this open stay.
-  | before_last_move(Int)  // A move isn't after all that this stay records.
+  | before_last_move(Int)  // A move isn't after all that's recorded, and this is the latest stay.
 
 // ## The terms of the claims
 // These are written apart from the code, so that a slip there makes a proof fail.
@@ -86,10 +86,16 @@ pub fn History.record_move(edit self, id: Int, next: Stay) {
     }
   }
 
+  // A courier can try one date after another, so a refusal mustn't say which stay a date was in.
+  claim if fails Refusal.before_last_move(named) {
+    @stays.get(named) is some(latest)
+      and every _, stay in @stays { stay.arrived_at <= latest.arrived_at }
+  }
+
   for other, stay in @stays {
-    if stay.arrived_at >= next.arrived_at { fail Refusal.before_last_move(other) }
+    if stay.arrived_at >= next.arrived_at { fail Refusal.before_last_move(@latest_id()) }
     match stay.left_at {
-      some(left) => if left > next.arrived_at { fail Refusal.before_last_move(other) }
+      some(left) => if left > next.arrived_at { fail Refusal.before_last_move(@latest_id()) }
       none => if stay.place_id == next.place_id { fail Refusal.already_there(other) }
     }
   }
@@ -99,6 +105,12 @@ pub fn History.record_move(edit self, id: Int, next: Stay) {
   }
 
   @stays[id] = next
+}
+
+fn History.latest_id(self) -> Int {
+  entries = @stays.entry_list()
+  latest = entries.max_by(entry => entry.value.arrived_at) else panic("the piece has a stay")
+  latest.key
 }
 
 // ## Correcting the past

@@ -36,7 +36,7 @@ test "a move can follow a stay that has ended, with or without a gap" {
 
 test "a move that isn't after the last one is refused" {
   var history = history_of([(1, stay(10, 0, 5)), (2, stay(20, 5))])
-  expect history.record_move(3, stay(30, each(-1, 0, 3, 5))) fails Refusal.before_last_move(_)
+  expect history.record_move(3, stay(30, each(-1, 0, 3, 5))) fails Refusal.before_last_move(2)
   expect history.record_move(3, stay(20, 6)) fails Refusal.already_there(2)
 }
 
