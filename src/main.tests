@@ -5,6 +5,7 @@ import server/access_test { Customer }
 import server/request_search
 import server/scenarios { TestClient, anonymous }
 import server/test_db
+import server/two_worlds
 import ./scenes { Gallery, day, move, with_gallery, with_server }
 
 with scenarios
@@ -53,6 +54,64 @@ test "a stranger can read nothing but the health check" {
   })
 }
 
+// ## What a courier can't find out
+
+// Cleo is traveling with the gallery's piece. She traveled with `other` once, and will tomorrow.
+fn set_up_trips(g: Gallery, other: Int) -> TestClient {
+  (id, cleo) = scenes.add_person(g.desk, "cleo", "courier")
+  elsewhere = Gallery { ..copy g, piece: other }
+  _ = scenes.try_add_trip(g, id, day(1), Clock.now() + 12h)
+  _ = scenes.try_add_trip(elsewhere, id, day(1), day(9))
+  _ = scenes.try_add_trip(elsewhere, id, Clock.now() + 24h, Clock.now() + 48h)
+  cleo
+}
+
+// Both worlds have a move, since the ids of stays are counted across all pieces.
+test "a courier can't tell where a piece is unless they're traveling with it now" {
+  set_time_limit(5m)
+  two_worlds.run(with_server, worlds => {
+    g = scenes.new_gallery()
+    other = scenes.add_piece(g.desk, "1987.12")
+    cleo = set_up_trips(g, other)
+    _ = worlds.secretly_either(
+      owner: g.desk,
+      outsiders: [cleo, anonymous()],
+      () => move(g.desk, other, g.vault, day(2)),
+      () => move(g.desk, other, g.borrower, day(3)),
+    )
+
+    for trip in 1..=3 {
+      _ = cleo.get("/trips/{trip}/location")
+      _ = cleo.post("/trips/{trip}/arrival", json.object().put("at", day(2)).finish())
+    }
+  })
+}
+
+test "a courier can't tell where their piece was before, or what was noted about it" {
+  set_time_limit(5m)
+  two_worlds.run(with_server, worlds => {
+    g = scenes.new_gallery()
+    cleo = set_up_trips(g, scenes.add_piece(g.desk, "1987.12"))
+    _ = move(g.desk, g.piece, g.vault, day(2))
+    _ = move(g.desk, g.piece, g.hall, day(5))
+    body = """
+      \{"reason":"Damage","amend":[\{"id":1,"place_id":{g.lab},"left_at":"{day(3)}"},
+      \{"id":2,"moved_by":"Bo Lind","note":"Torn"}]}
+      """
+    _ = worlds.secretly(
+      owner: g.desk,
+      outsiders: [cleo, anonymous()],
+      () => g.desk.post("/pieces/{g.piece}/corrections", body),
+    )
+
+    for n in 1..=6 {
+      _ = cleo.post("/trips/1/arrival", json.object().put("at", day(n)).finish())
+    }
+  })
+}
+
+// ## Failures
+
 fn set_up_registrar(name: Str) -> Customer {
   customer = set_up_courier(name)
   Customer { people: customer.staff + customer.people }
@@ -65,8 +124,6 @@ test "no request gets a 500" (seed: SearchSeed) {
   set_time_limit(5m)
   request_search.run(with_server, seed, set_up_registrar)
 }
-
-// ## Failures
 
 test "a correction and its record are saved together or not at all, whatever fails" {
   set_time_limit(5m)

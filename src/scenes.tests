@@ -38,19 +38,19 @@ pub fn add_piece(client: TestClient, number: Str) -> Int {
 // A signed-in registrar, one piece that has no history yet, and a place of each kind.
 pub data Gallery { desk: TestClient, piece: Int, hall: Int, vault: Int, lab: Int, borrower: Int }
 
-pub fn with_gallery(scene: fn(Gallery)) {
-  with_server(() => {
-    desk = log_in("admin")
-    scene(Gallery {
-      desk,
-      piece: add_piece(desk, "1921.4"),
-      hall: add_place(desk, "East Hall"),
-      vault: add_place(desk, "Vault", "storage"),
-      lab: add_place(desk, "Conservation", "lab"),
-      borrower: add_place(desk, "Harbor Museum", "loan"),
-    })
-  })
+pub fn new_gallery() -> Gallery {
+  desk = log_in("admin")
+  Gallery {
+    desk,
+    piece: add_piece(desk, "1921.4"),
+    hall: add_place(desk, "East Hall"),
+    vault: add_place(desk, "Vault", "storage"),
+    lab: add_place(desk, "Conservation", "lab"),
+    borrower: add_place(desk, "Harbor Museum", "loan"),
+  }
 }
+
+pub fn with_gallery(scene: fn(Gallery)) { with_server(() => scene(new_gallery())) }
 
 // Returns the start of a day in January 2020.
 pub fn day(n: Int) -> Moment { Moment.from_seconds(1_577_836_800) + 24h * (n - 1) }
