@@ -16,17 +16,37 @@ with Keys, KeyChecks = scenes.fake_keys()
 // The access test keeps customers apart, and here each is a courier who travels with one piece.
 fn set_up_courier(name: Str) -> Customer {
   desk = scenes.log_in("admin")
-  (id, courier) = scenes.add_person(desk, name, "courier")
+  (id, joined) = scenes.add_person(desk, name, "courier")
+  password = scenes.password_of(name)
+  renewal = json.object().put("old_password", password).put("new_password", password).finish()
+  courier = scenarios.as_user(name).with_login(joined.post("/password", renewal))
   room = scenes.add_place(desk, "Room of {name}")
   borrower = scenes.add_place(desk, "Museum of {name}", "loan")
   piece = scenes.add_piece(desk, "Piece of {name}")
   g = Gallery { desk, piece, hall: room, vault: room, lab: room, borrower }
 
+  // The test copies these requests, so between them they have every field.
   stay = move(desk, piece, room, day(1)).int_at("id")
+  mistaken = move(desk, piece, borrower, day(2)).int_at("id")
+  signed = "\"moved_by\":\"Porter of {name}\",\"note\":\"Note of {name}\""
+  correction = """
+    \{"reason":"Form of {name}","remove":[{mistaken}],"amend":[\{"id":{stay},"left_at":null,{signed}}],
+    "add":[\{"place_id":{room},"arrived_at":"{day(-4)}","left_at":"{day(-3)}",{signed}},
+    \{"place_id":{borrower},"arrived_at":"{day(-3)}","left_at":"{day(-2)}"}]}
+    """
+  expect desk.post("/pieces/{piece}/corrections", correction).status() == 201
   amendment = json.object().put("id", stay).put("note", "Note of {name}").finish()
-  _ = desk.post("/pieces/{piece}/corrections", "\{\"reason\":\"Late\",\"amend\":[{amendment}]}")
-  for _ in 0..2 { _ = scenes.try_add_trip(g, id, day(1), Clock.now() + 240h) }
+  _ = desk.post(
+    "/pieces/{piece}/corrections",
+    "\{\"reason\":\"Form of {name}\",\"amend\":[{amendment}]}",
+  )
+
+  trips =
+    List.filled_by(2, _ => scenes.try_add_trip(g, id, day(1), Clock.now() + 240h).int_at("id"))
   _ = courier.get("/trips?after={courier.get("/trips?limit=1").text_at("next")}")
+  arrival = json.object().put("at", Clock.now()).put("note", "Crate dented").finish()
+  expect courier.post("/trips/{trips[0]}/arrival", arrival).status() == 201
+  expect move(desk, piece, room, Clock.now()).status() == 201
 
   Customer {
     people: [courier],
@@ -34,13 +54,24 @@ fn set_up_courier(name: Str) -> Customer {
     staff_only: [
       "/accounts/*", "/pieces/*", "/places/*", "/moves", "POST /trips", "DELETE /trips/:id",
     ],
+    never_changes: [
+      ([courier], "select * from stay where left_at < '2021-01-01' order by id"),
+      ([courier], "select * from correction order by id"),
+      ([courier], "select * from trip order by id"),
+    ],
+    never_sees: [
+      ([courier], "select note from stay where note like 'Note of %'"),
+      ([courier], "select moved_by from stay where moved_by like 'Porter of %'"),
+      ([courier], "select reason from correction"),
+    ],
   }
 }
 
 // This finds each route by itself, including any that's added later.
 test "a courier can't use a registrar's routes, or reach another courier's piece" {
   set_time_limit(5m)
-  access_test.run(with_server, set_up_courier, [:shared_input("POST /join", "code")])
+  exceptions: List<access_test.Exception> = [:shared_input("POST /join", "code")]
+  access_test.run(with_server, set_up_courier, exceptions, read_rows: test_db.rows)
 }
 
 test "a stranger can read nothing but the health check" {
