@@ -1,5 +1,5 @@
 import keys { KeyChecks }
-import server/scenarios { anonymous, kill, start, wait }
+import server/scenarios { anonymous, kill, move_clock, start, wait }
 import ./scenes { add_person, log_in, try_add_account, try_join, try_log_in, with_server }
 
 with scenarios
@@ -25,6 +25,46 @@ test "a session outlasts a restart, and ends at sign-out or after twelve idle ho
     wait(13h)
     start([])
     expect idle_desk.post("/logout", "").status() == 401
+  })
+}
+
+test "a session that's in use ends after seven days" {
+  with_server(() => {
+    desk = log_in("admin")
+    for _ in 0..15 {
+      move_clock(11h)
+      expect desk.get("/places").status() == 200
+    }
+
+    move_clock(2h + 59m)
+    expect desk.get("/places").status() == 200
+    move_clock(2m)
+    expect desk.get("/places").status() == 401
+  })
+}
+
+test "a code works for seven days" {
+  with_server(() => {
+    codes = ["rita", "rolf"].map(
+      name => try_add_account(log_in("admin"), name, "courier").text_at("code")
+    )
+    move_clock(24h * 7 - 1m)
+    expect try_join(codes[0], "rita's own words").status() == 204
+    move_clock(2m)
+    expect try_join(codes[1], "rolf's own words").status() == 403
+  })
+}
+
+test "a start with a new name adds an admin, and one with an old name changes nothing" {
+  with_server(() => {
+    _ = add_person(log_in("admin"), "rita", "registrar")
+    for name in ["admin", "rita", "ada"] {
+      start(["ADMIN_NAME={name}", "ADMIN_PASSWORD=a password from the start"])
+    }
+
+    expect try_log_in("ada", "a password from the start").text_at("role") == "admin"
+    expect try_log_in("admin", scenes.password_of("admin")).text_at("role") == "admin"
+    expect try_log_in("rita", scenes.password_of("rita")).text_at("role") == "registrar"
   })
 }
 

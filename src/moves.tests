@@ -43,6 +43,25 @@ test "a move that's refused changes nothing" {
   })
 }
 
+test "a name has up to 500 characters, a note 4,000, and a body 64 KiB" {
+  with_gallery(g => {
+    path = "/pieces/{g.piece}/moves"
+    for (field, most) in [("moved_by", 500), ("note", 4_000)] {
+      body = json.object().put("place_id", g.hall).put(field, "é".repeat(most + 1)).finish()
+      expect g.desk.post(path, body).status() == 400
+    }
+
+    longest = json.object()
+      .put("place_id", g.hall)
+      .put("moved_by", "é".repeat(500))
+      .put("note", "é".repeat(4_000))
+      .finish()
+    expect g.desk.post(path, longest + " ".repeat(65_537 - longest.size)).status() == 413
+    saved = g.desk.post(path, longest + " ".repeat(65_536 - longest.size))
+    expect saved.text_at("note") == "é".repeat(4_000)
+  })
+}
+
 test "of three desks that move a piece at the same instant, one succeeds" {
   with_gallery(g => {
     rooms = [g.hall, g.vault, g.lab]

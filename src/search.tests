@@ -37,6 +37,15 @@ test "a person's name is only ever text" {
   })
 }
 
+test "a search ignores the case of A to Z only" {
+  with_gallery(g => {
+    body = json.object().put("place_id", g.hall).put("moved_by", "Émile").finish()
+    _ = g.desk.post("/pieces/{g.piece}/moves", body)
+    expect g.found("person={"ÉMILE".percent_encode()}") == [1]
+    expect g.found("person={"émile".percent_encode()}") == []
+  })
+}
+
 test "a move says where it came from, unless it follows a gap" {
   with_moves(g => {
     latest = "/moves?limit=1"

@@ -70,6 +70,34 @@ test "a trip works only for its courier, from its start until it ends or is canc
   })
 }
 
+test "a saved reply to an arrival is repeated only to its courier, while they're on the trip" {
+  with_gallery(g => {
+    (id, cleo) = add_person(g.desk, "cleo", "courier")
+    (_, carl) = add_person(g.desk, "carl", "courier")
+    trip = try_add_trip(g, id, day(1), Clock.now() + 1h).int_at("id")
+    first = arrive_once(cleo, trip)
+    expect first.status() == 201 and arrive_once(cleo, trip).body == first.body
+    expect arrive_once(carl, trip).status() == 404
+
+    expect g.desk.delete("/trips/{trip}").status() == 204
+    expect arrive_once(cleo, trip).text_at("code") == "already_done"
+  })
+}
+
+fn arrive_once(courier: scenarios.TestClient, trip: Int) -> scenarios.Reply {
+  courier.with_header("idempotency-key", "arrival 1").post("/trips/{trip}/arrival", `{}`)
+}
+
+test "a courier who is disabled loses a trip that's under way" {
+  with_gallery(g => {
+    (id, cleo) = add_person(g.desk, "cleo", "courier")
+    trip = try_add_trip(g, id, day(1), Clock.now() + 1h).int_at("id")
+    expect g.desk.post("/accounts/{id}/disable", "").status() == 204
+    expect cleo.get("/trips").status() == 401 and cleo.get("/trips/{trip}/location").status() == 401
+    expect arrive_once(cleo, trip).status() == 401
+  })
+}
+
 test "a trip needs an account, a piece, a borrower and some time" {
   with_gallery(g => {
     (id, _) = add_person(g.desk, "cleo", "courier")
