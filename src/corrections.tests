@@ -169,6 +169,41 @@ test "of two registrars who fill the same gap at once, one succeeds" {
   })
 }
 
+test "when three desks amend a stay at once, each record has what the one before it left" {
+  with_two_stays(g => {
+    statuses = simulate(only: [], () => {
+      tasks.map_index(
+        3,
+        i => send(g.desk, g.piece, "'amend':[<'id':1,'note':'Desk {i}'>]").status(),
+      )
+    })
+
+    expect statuses == [201, 201, 201]
+
+    kept = g.desk.get("/pieces/{g.piece}/corrections")
+    before = List.filled_by(3, i => kept.text_at("items.{i}.stays.before.0.note"))
+    after = List.filled_by(3, i => kept.text_at("items.{i}.stays.after.0.note"))
+    expect before == ["", after[0], after[1]] and after.sorted() == ["Desk 0", "Desk 1", "Desk 2"]
+    expect g.desk.get("/pieces/{g.piece}/stays").text_at("items.0.note") == after[2]
+  })
+}
+
+test "a move and a correction of the stay that it ends both take effect" {
+  with_two_stays(g => {
+    statuses = simulate(only: [], () => tasks.map_index(2, i => {
+      if i == 0 { return move(g.desk, g.piece, g.lab, day(20)).status() }
+      send(g.desk, g.piece, "'amend':[<'id':2,'note':'Torn'>]").status()
+    }))
+
+    expect statuses == [201, 201]
+
+    stored = g.desk.get("/pieces/{g.piece}/stays")
+    expect stored.text_at("items.1.note") == "Torn"
+      and stored.text_at("items.1.left_at") == "{day(20)}"
+    expect place_at(g.desk, g.piece, day(20)) == g.lab
+  })
+}
+
 test "the database itself keeps a correction's record" {
   with_two_stays(g => {
     _ = send(g.desk, g.piece, "'remove':[2]")

@@ -156,6 +156,18 @@ test "no request gets a 500" (seed: SearchSeed) {
   request_search.run(with_server, seed, set_up_registrar)
 }
 
+test "a move ends one stay and begins the next, or does neither, whatever fails" {
+  set_time_limit(5m)
+  with_gallery(g => {
+    _ = move(g.desk, g.piece, g.vault, day(1))
+    reply = simulate(() => move(g.desk, g.piece, g.lab, day(3)))
+
+    stored = test_db.rows("select place_id, left_at is null from stay order by arrived_at")
+    is_saved = stored == [["{g.vault}", "f"], ["{g.lab}", "t"]]
+    expect is_saved or stored == [["{g.vault}", "t"]] and reply.end is not :status(201)
+  })
+}
+
 test "a correction and its record are saved together or not at all, whatever fails" {
   set_time_limit(5m)
   with_gallery(g => {
