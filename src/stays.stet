@@ -60,9 +60,8 @@ pub fn new_id(edit tx: Tx) -> Int { db_group.next_id(edit tx, "stay (id)") }
 pub fn record_move(edit tx: Tx, piece_id: Int, next: Stay) -> StayView {
   claim before update(_, changed, _) { changed == piece_id }
   claim before History.record_move(_, _, added) { added == next }
-  claim if succeeds {
-    update returned _ and result.piece_id == piece_id and shows(result, next)
-  }
+  claim if succeeds { update returned _ and History.record_move returned _ }
+  claim if succeeds { result.piece_id == piece_id and shows(result, next) }
 
   id = new_id(edit tx)
   _ = update(edit tx, piece_id, stored => {
@@ -95,6 +94,7 @@ pub fn correct(
 }
 
 fn make_changes(edit stored: History, piece_id: Int, changes: Changes) -> Difference {
+  claim if succeeds { History.correct returned _ }
   claim if succeeds {
     is_excerpt(result.before, piece_id, old stored, changes.keys())
       and is_excerpt(result.after, piece_id, stored, changes.keys())
@@ -135,6 +135,8 @@ fn views_of(piece_id: Int, stored: History, ids: [Int]) -> List<StayView> {
 type Change = pure fn(edit History) -> Difference fails Refusal | error.Error
 
 fn update(edit tx: Tx, piece_id: Int, change: Change) -> Difference {
+  claim if succeeds { last keep_rules returned kept and kept == result }
+
   key = db_group.key(["{piece_id}"])
   (answer, _) = db_group.update(edit tx, key, History {}, declare_tables, is_valid, stored => {
     keep_rules(edit stored, change)
