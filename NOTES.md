@@ -28,6 +28,9 @@
 - A search by place finds moves into it and out of it. One by person finds part of `moved_by` or
   `recorded_by`, ignoring the case of A to Z only. `since` includes its instant, and `before` doesn't.
 - A courier can't date an arrival before the start of their trip. A registrar can be a courier too.
+- A move that's refused as `before_last_move` names the piece's latest stay, whatever its date was.
+- A courier who retries an arrival with its `Idempotency-Key` after losing the trip gets 409
+  `already_done`, and not the first reply.
 - Pieces, places and accounts are never renamed or deleted. Accession numbers and places' names
   are unique, and are compared exactly.
 - People manage only accounts of a lower role. Another admin is added by starting the server with a

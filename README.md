@@ -7,7 +7,7 @@ Build it with `stet build`, which writes tmp/main. It needs Postgres 14 or later
 
     ADMIN_NAME=admin ADMIN_PASSWORD='choose a long secret' kit/bin/with-database tmp/main
 
-That uses a development database. For a real one, set `DATABASE_URL` and run the program by itself. It listens on `HOST` and `PORT`, which default to 127.0.0.1 and 8080. When you deploy it, put it behind TLS, and set `HOSTS` to its names. The admin is added at the first start only.
+That uses a development database. For a real one, set `DATABASE_URL` and run the program by itself. It listens on `HOST` and `PORT`, which default to 127.0.0.1 and 8080. When you deploy it, put it behind TLS, and set `HOSTS` to its names. An admin is added only the first time that it starts with that name.
 
     TOKEN=$(curl -s 127.0.0.1:8080/login --json '{"name": "admin", "password": "choose a long secret"}' | sed 's/.*"token":"\([^"]*\)".*/\1/')
     api() { route=$1; shift; curl -s "127.0.0.1:8080$route" -H "Authorization: Bearer $TOKEN" "$@"; echo; }
@@ -66,12 +66,35 @@ In a correction, `add` lists stays, each with `place_id`, `arrived_at`, `left_at
 - Send an `Idempotency-Key` header with a move or a correction, and a retry gets the first reply.
 
 ## What's proved, and what's tested
-These are proved of the code that changes a piece's history, in src/history.stet and src/stays.stet:
-- If a piece was never in two places at once, no move or correction makes it so.
-- A correction is refused for its times exactly when its result would have overlapping stays, or one that lasts no time. One that's accepted changes just the stays that it names.
-- A move is accepted exactly when it's later than all that's recorded, and isn't to where the piece already is. It never changes where the piece was before that instant.
-- A move or a correction that this code refuses leaves the history as it was.
+The rules' numbers are those in NOTES.md.
 
-Postgres also checks at every commit that no stays overlap, and that no correction's record is changed or deleted.
+### Proved
+Of a piece's history, once it's loaded:
+- If the piece was never in two places at once, no move or correction makes it so (rule 1).
+- The history takes a correction exactly when its result has no overlapping stays, and none that lasts no time. That changes just the stays that it names.
+- It takes a move exactly when that's later than all that's recorded, and isn't to where the piece already is.
+- A move or a correction that it refuses leaves it as it was (rule 2).
+- A move never changes where the piece was before that instant (rule 4). It ends the open stay, and changes nothing else in any earlier one, including its note and its names (rule 5).
+- Any other change to a recorded stay is a correction. Its record is handed over to be saved, with every field of each stay that it names, before and after (rule 5).
 
-The rest is only tested: turning a request into those changes, locking and saving them, finding the stay or the room's contents for an instant, searches, the record of each correction, and who may do what. The tests compare the answers with a day-by-day calendar, inject crashes and lost replies, and race two real servers.
+Of requests:
+- A move, a courier's arrival or a stay that a correction adds has the place, times, mover and note that were sent, and the caller's name. An amendment changes only the fields that it gives, and never `recorded_by`.
+- The condition that finds an instant's stay is true of a stay exactly when it contains that instant. A piece's location and a room's contents both use it, for the instant that was asked about (rule 3).
+- Every route is declared for registrars alone, apart from signing in and out, joining, changing a password, the health check and the three for couriers. Only signing in, joining and the health check are open to strangers (rule 6).
+- An arrival moves only the trip's piece, to its borrower, and isn't dated before the trip (rule 6).
+
+The compiler also checks that only moves, arrivals and corrections reach the code that changes a history, and that no function writes to the database unless src/main.stet lists it. The libraries' own writes, such as to accounts, aren't counted.
+
+### Where the proofs stop
+A proof can't see what SQL does, and trusts the libraries. So these are only tested:
+- Reading a request's JSON, looking up the caller's name, and the checks that come before a change, such as that no time is in the future and no stay is named twice.
+- Locking, loading and saving a history, saving a correction's record in the same transaction, and rolling both back after a refusal or a failure.
+- The SQL that the condition on an instant becomes, and the rest of each query: choosing the piece or the room, and what the reply shows. Searches and lists aren't proved at all.
+- Signing in, roles, accounts, and whether a courier is on a trip.
+- That nothing else in a reply tells a courier where another piece is, or where theirs was before. They can tell roughly how many stays and trips there are, since ids are counted across all pieces.
+
+### Checked as it runs
+Postgres checks at every commit that no stays overlap, and that no correction's record is changed or deleted. That covers other programs' writes too. Nothing stops another program from changing a stay without a record.
+
+### The tests
+They compare every field of two pieces' stays, corrections, rooms and searches with a day-by-day calendar, as three people change them. They ask about each microsecond around a move. They try every route as a courier, and compare what one is sent with and without a secret. They also inject crashes and lost replies, race desks against each other, and race two real servers.
