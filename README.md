@@ -87,7 +87,7 @@ The compiler also checks that only moves, arrivals and corrections reach the cod
 
 ### Where the proofs stop
 A proof can't see what SQL does, and trusts the libraries. So these are only tested:
-- Reading a request's JSON, looking up the caller's name, and the checks that come before a change, such as that no time is in the future and no stay is named twice.
+- Reading a request's JSON, looking up the caller's name, choosing unused ids, and the checks that come before a change, such as that no time is in the future and no stay is named twice.
 - Locking, loading and saving a history, saving a correction's record in the same transaction, and rolling both back after a refusal or a failure.
 - The SQL that the condition on an instant becomes, and the rest of each query: choosing the piece or the room, and what the reply shows. Searches and lists aren't proved at all.
 - Signing in, roles, accounts, and whether a courier is on a trip.

@@ -29,6 +29,7 @@ fn When.instant(self) -> Moment { @at else Clock.now() }
 
 // Every question about an instant goes through here, so their answers agree.
 pub fn containing(rows: sql.Rows<Stays>, instant: Moment) -> sql.Rows<StayView> {
+  claim if succeeds { db_query.build returned _ }
   claim before db_query.build(_, filter, _, _, _) { finds_stays_at(filter, instant) }
 
   query = db_query.build("stay", filter_for(instant), [], _ => stays_table(rows))
