@@ -1,6 +1,6 @@
 #!/usr/bin/env python3
 # Runs two copies of the built server on one database. They race to change the same pieces, are
-# killed, and are sent the largest corrections that fit in a request.
+# killed, and are sent the largest corrections that fit in a request, which are then read back.
 import http.client
 import json
 import os
@@ -129,6 +129,20 @@ def long_history(rooms):
     assert len(every_item(f"/pieces/{piece}/corrections")[-1]["stays"]["before"]) == count
 
 
+def large_records(rooms):
+    """Corrects a hundred stays that have the longest notes, until their records come to 100 MB."""
+    piece, ids, made = add_piece("much annotated"), [], []
+    for n in range(100):
+        move = {"place_id": rooms[n % 3], "at": hour(n), "note": "n" * 4_000}
+        ids.append(must(f"/pieces/{piece}/moves", move)["id"])
+
+    for n in range(120):
+        body = {"reason": "Checked", "amend": [{"id": id, "moved_by": f"Porter {n}"} for id in ids]}
+        made.append(must(f"/pieces/{piece}/corrections", body))
+
+    assert every_item(f"/pieces/{piece}/corrections") == made
+
+
 try:
     for port in PORTS:
         start(port)
@@ -143,5 +157,6 @@ try:
         assert every_item(f"/pieces/{piece}/stays") == stays
 
     long_history(rooms)
+    large_records(rooms)
 finally:
     kill_all()
