@@ -99,6 +99,41 @@ test "a piece lists its own corrections, oldest first, and no other piece's" {
   })
 }
 
+test "a page of corrections ends at its limit or at 1 MiB, and the pages have every record" {
+  set_time_limit(5m)
+
+  // Each stay that a correction names adds 32 KB to its record. So a record is small, or is over
+  // half of a page, or fills one by itself.
+  breadths = List.filled_by(3, _ => each(1, 17, 33))
+  limit = each(2, 200)
+  with_gallery(g => {
+    stays = List.filled_by(33, n => {
+      body = json.object().put("place_id", [g.hall, g.vault][n % 2]).put("at", day(n))
+      g.desk.post("/pieces/{g.piece}/moves", body.put("note", "🖼".repeat(4_000)).finish())
+        .int_at("id")
+    })
+
+    records = breadths.map(breadth => {
+      amendments = stays.first_items(breadth).map(id => "<'id':{id},'moved_by':'Bo'>")
+      send(g.desk, g.piece, "'amend':[{amendments.join(",")}]").body
+    })
+
+    var unread = copy records, after = ""
+    loop {
+      page = g.desk.get("/pieces/{g.piece}/corrections?limit={limit}&after={after}")
+      count = page.int_at("items.size")
+      expect 1 <= count <= min(limit, unread.size)
+      expect page.json_at("items") == "[{unread[..count].join(",")}]"
+      expect unread[..count - 1].sum(record => record.size) < 1 << 20
+      if count == unread.size { return }
+
+      expect count == limit or unread[..count].sum(record => record.size) >= 1 << 20
+      unread.remove_range(0, count)
+      after = page.text_at("next")
+    }
+  })
+}
+
 test "a correction's record keeps times to the microsecond" {
   with_two_stays(g => {
     for n in [1, 2] {
