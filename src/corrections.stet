@@ -212,6 +212,12 @@ fn stay_in(stored: History, id: Int) -> Stay {
   stored.stays.get(id) else fail error.conflict("this piece has no stay {id}", code: "no_such_stay")
 }
 
+const full_page_bytes = 1 << 20
+
+data Listed is Row { id: Int }
+
+// A record has every stay that its correction named, and may be many megabytes. So records are
+// loaded one at a time, and a page ends early once it's full.
 fn list_corrections(
   registrar: Registrar,
   edit tx: Tx,
@@ -220,5 +226,21 @@ fn list_corrections(
 ) -> Page<Correction> {
   _ = pieces.find(registrar, edit tx, id)
   rows = access.corrections(registrar).where("piece_id = {id}")
-  tx.page<Correction>(rows, "id", paging.page())
+  ids: sql.Rows<Listed> = "select id from {rows}"
+  wanted = paging.page()
+  listed = tx.page<Listed>(ids, "id", wanted)
+
+  var items = List<Correction>(), bytes = 0
+  for entry in listed.items {
+    if bytes >= full_page_bytes {
+      shorter = db.PageRequest { after: wanted.after, limit: items.size }
+      return Page { items, next: tx.page<Listed>(ids, "id", shorter).next }
+    }
+
+    record = row.required(tx.find<Correction>(rows, entry.id))
+    bytes += json.encode(record).size
+    items.push(record)
+  }
+
+  Page { items, next: listed.next }
 }
