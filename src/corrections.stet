@@ -108,8 +108,11 @@ fn correct(registrar: Registrar, edit tx: Tx, id: Int, new: NewCorrection) -> Cr
       and (last access.name_of(_, registrar.id) returned found and found == name)
   }
 
-  claim before History.correct(_, changes) {
-    last NewCorrection.changes_to returned wanted and identical(wanted, changes)
+  // They're worked out from the history that they're then made to.
+  claim before History.correct(corrected, changes) {
+    last NewCorrection.changes_to(_, seen, _, _) returned wanted
+      and identical(wanted, changes)
+      and identical(seen, corrected)
   }
 
   // It corrects this piece once, and saves what that replaced, signed with the caller's name.

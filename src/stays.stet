@@ -60,16 +60,23 @@ pub fn new_id(edit tx: Tx) -> Int { db_group.next_id(edit tx, "stay (id)") }
 pub fn record_move(edit tx: Tx, piece_id: Int, next: Stay) -> StayView {
   claim before update(_, changed, _) { changed == piece_id }
   claim before History.record_move(_, _, added) { added == next }
-  claim if succeeds { update returned _ and History.record_move returned _ }
+  claim if succeeds { History.record_move returned _ }
   claim if succeeds { result.piece_id == piece_id and shows(result, next) }
 
+  // No record of a move's difference is kept, so it has to replace nothing, and add just this stay.
+  claim if succeeds { update.calls.size == 1 }
+  claim if succeeds {
+    last update returned made and made.before.is_empty() and made.after == [result]
+  }
+
   id = new_id(edit tx)
+  added = view_of(piece_id, id, next)
   _ = update(edit tx, piece_id, stored => {
     stored.record_move(id, next)
-    Difference { before: [], after: [] }  // A move replaces nothing.
+    Difference { before: [], after: [added] }
   })
 
-  view_of(piece_id, id, next)
+  added
 }
 
 // The stays that a correction named, as they were and as it left them. It's saved as JSON.
@@ -86,6 +93,9 @@ pub fn correct(
   claim before update(_, changed, _) { changed == piece_id }
   claim before make_changes(_, shown, _) { shown == piece_id }
   claim if succeeds { last make_changes returned made and made == result }
+  claim if succeeds {
+    update.calls.size == 1 and (last update returned kept and kept == result)
+  }
 
   update(edit tx, piece_id, stored => {
     changes = changes_to(stored)
@@ -165,6 +175,25 @@ fn keep_rules(edit stored: History, change: Change) -> Difference {
         or is_ended_by_move(stored, id, was)
         or lists(result.before, id, was)
     }
+  }
+
+  // What it returns is what it did. Each stay that it says it wrote is in the history, and each
+  // that it says it replaced is gone, unless it was written again.
+  claim if succeeds {
+    every view in result.after {
+      stored.stays.get(view.id.value) is some(stay) and shows(view, stay)
+    }
+  }
+
+  claim if succeeds {
+    every view in result.before {
+      stored.stays.get(view.id.value) is none or result.after.any(now => now.id == view.id)
+    }
+  }
+
+  // It adds no stay without saying so.
+  claim if succeeds {
+    every id, stay in stored.stays { (old stored).stays.has(id) or lists(result.after, id, stay) }
   }
 
   change(edit stored)
