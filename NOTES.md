@@ -29,14 +29,16 @@
   `recorded_by`, ignoring the case of A to Z only. `since` includes its instant, and `before` doesn't.
 - A courier can't date an arrival before the start of their trip. A registrar can be a courier too.
 - A move that's refused as `before_last_move` names the piece's latest stay, whatever its date was.
-- A courier who retries an arrival with its `Idempotency-Key` after losing the trip gets 409
-  `already_done`, and not the first reply.
+- A retry with an `Idempotency-Key` gets 409 `already_done`, and not the first reply, if that was
+  over 1 MiB, its stay has been removed, or its courier has lost the trip.
 - Pieces, places and accounts are never renamed or deleted. Accession numbers and places' names
   are unique, and are compared exactly.
 - People manage only accounts of a lower role. Another admin is added by starting the server with a
   new `ADMIN_NAME` and `ADMIN_PASSWORD`.
 - A code works once, within seven days. No mail is sent, so whoever adds or resets an account sees
   its code, and could use it to sign in as that person.
-- A session ends after seven days, or twelve hours without a request.
-- A request's body has at most 64 KiB, a name, title or reason 500 characters, and a note 4,000.
-  Times are in the years 0 to 9999, and are kept to the microsecond.
+- A session ends after seven days, or twelve hours without a request. An account has at most 20,
+  and another sign-in ends the one that was least recently used.
+- An account's name has at most 64 bytes. A password needs 8 characters, and can't be a common one.
+- A request's body has at most 64 KiB, any other name, a title or a reason 500 characters, and a
+  note 4,000. Times are in the years 0 to 9999, and are kept to the microsecond.

@@ -62,8 +62,8 @@ In a correction, `add` lists stays, each with `place_id`, `arrived_at`, `left_at
 
 - Times are RFC 3339 with an offset, and `at` defaults to now. In a URL, write a `+` as `%2B`.
 - A list has up to `limit` `items`, at most 200. Pass its `next` as `after` for more. A page of corrections also ends once it has 1 MiB.
-- A refusal is `{"error": …, "code": …}`. A history's are 409s: `two_places`, `no_time`, `no_such_stay`, `before_last_move` and `already_there`.
-- Send an `Idempotency-Key` header with a move or a correction, and a retry gets the first reply.
+- A refusal is `{"error": …}`, and some have a `code`. A history's are 409s: `two_places`, `no_time`, `no_such_stay`, `before_last_move` and `already_there`.
+- Send an `Idempotency-Key` header with a move or a correction, and a retry within a day isn't made again. It gets the first reply, or 409 `already_done`. A later retry counts as new.
 
 ## What's proved, and what's tested
 The rules' numbers are those in NOTES.md.

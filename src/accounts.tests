@@ -43,6 +43,21 @@ test "a session that's in use ends after seven days" {
   })
 }
 
+test "an account's twenty-first session ends the one that was least recently used" {
+  with_server(() => {
+    desks = List.filled_by(21, _ => log_in("admin"))
+    expect desks.map(desk => desk.get("/places").status()) == [401] + List.filled(20, 200)
+  })
+}
+
+test "an account's name has up to 64 bytes" {
+  with_server(() => {
+    admin = log_in("admin")
+    expect try_add_account(admin, "é".repeat(32), "courier").status() == 201
+    expect try_add_account(admin, "é".repeat(32) + "e", "courier").text_at("code") == "bad_name"
+  })
+}
+
 test "a code works for seven days" {
   with_server(() => {
     codes = ["rita", "rolf"].map(

@@ -79,6 +79,32 @@ test "a retry doesn't move a piece twice, even if a reply is lost" {
   })
 }
 
+test "a retry gets the first reply for a day, and after that is a new move" {
+  with_gallery(g => {
+    (path, body) = ("/pieces/{g.piece}/moves", json.object().put("place_id", g.hall).finish())
+    desk = g.desk.with_header("idempotency-key", "form 17")
+    first = desk.post(path, body)
+    expect move(g.desk, g.piece, g.lab, Clock.now()).status() == 201
+    for _ in 0..3 {
+      scenarios.move_clock(7h + 59m)
+      expect desk.post(path, body).body == first.body
+    }
+
+    scenarios.move_clock(1h)
+    expect desk.post(path, body).status() == 201 and stored_stays().size == 3
+  })
+}
+
+test "a retry of a move that a correction has removed doesn't bring it back" {
+  with_gallery(g => {
+    desk = g.desk.with_header("idempotency-key", "form 17")
+    expect move(desk, g.piece, g.hall, day(1)).int_at("id") == 1
+    _ = g.desk.post("/pieces/{g.piece}/corrections", `{"reason":"Wrong piece","remove":[1]}`)
+    expect move(desk, g.piece, g.hall, day(1)).text_at("code") == "already_done"
+    expect stored_stays().is_empty()
+  })
+}
+
 test "the database itself refuses a second place" {
   with_gallery(g => {
     _ = move(g.desk, g.piece, g.hall, day(1))
