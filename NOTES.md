@@ -7,6 +7,24 @@
 - **What may a courier do?** The spec only says that they sign in while they travel. Here a
   registrar gives a courier a trip: one piece, one borrower and a span of time. During it they can
   ask where that piece is, and record its move to that borrower. A registrar records its return.
+- **Should a piece's return end its trip?** It doesn't. Until the trip ends or is canceled, its
+  courier still sees where the piece is, and can record another arrival, dated as early as just
+  after the return. The history then says that the piece is on loan. The alternative is one arrival
+  for each trip, and no access once the piece has left the borrower.
+- **Who can shut out an admin?** Nobody can disable or reset one, so an admin who leaves keeps their
+  access. The alternative is to let admins manage each other, or to add a role above them.
+- **Should disabling a registrar end the codes that they gave out?** It doesn't. They can use one
+  that's still open to sign in as that courier, so reset those accounts too.
+- **Should a query's unknown field be refused, as a body's is?** It's ignored. So a room's contents
+  with `?date=…` in place of `?at=…` are today's, and nothing in the reply says so.
+- **Should a search be more forgiving?** `émile` doesn't find Émile. And a search by place misses a
+  piece's leaving if any gap follows, as when a form has it leave at 9:00 and arrive at 9:30.
+- **Should a mistyped piece or place be mendable?** It can't be renamed or merged. `1921.4` with a
+  space after it is another piece, so one work can have two histories, in two places.
+- **Does any other program write to the database?** One could change a stay and leave no record. A
+  trigger could keep a copy of each stay that's changed.
+- **May a courier tell roughly how many stays and trips there are?** They can, from the ids. Random
+  ids would hide that, and change the API.
 
 ## Rules that must always hold
 1. No piece is ever in two places at once.
@@ -25,8 +43,10 @@
   its neighbors.
 - `moved_by` is free text, since a handler may have no account, and defaults to the caller's name.
   `recorded_by` is the account that first entered the stay, and no correction changes it.
-- A search by place finds moves into it and out of it. One by person finds part of `moved_by` or
-  `recorded_by`, ignoring the case of A to Z only. `since` includes its instant, and `before` doesn't.
+- A search by place finds moves into it, and those straight out of it. One by person finds part of
+  `moved_by` or `recorded_by`, ignoring the case of A to Z only. `since` includes its instant, and
+  `before` doesn't.
+- Each stay counts as a move, even one that a correction puts right after another in the same place.
 - A courier can't date an arrival before the start of their trip. A registrar can be a courier too.
 - A move that's refused as `before_last_move` names the piece's latest stay, whatever its date was.
 - A retry with an `Idempotency-Key` gets 409 `already_done`, and not the first reply, if that was
@@ -42,3 +62,5 @@
 - An account's name has at most 64 bytes. A password needs 8 characters, and can't be a common one.
 - A request's body has at most 64 KiB, any other name, a title or a reason 500 characters, and a
   note 4,000. Times are in the years 0 to 9999, and are kept to the microsecond.
+- A change loads all of its piece's stays, and gets 500 if that's too much work. That can happen from
+  about 35,000 stays, or if a correction names some 20 MB of notes.

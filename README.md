@@ -75,6 +75,7 @@ Of a piece's history, once it's loaded:
 - It takes a move exactly when that's later than all that's recorded, and isn't to where the piece already is.
 - A move or a correction that it refuses leaves it as it was (rule 2).
 - A move never changes where the piece was before that instant (rule 4). It ends the open stay, and changes nothing else in any earlier one, including its note and its names (rule 5).
+- A move adds one stay, which is the one in its reply.
 - Any other change to a recorded stay is a correction. Its record is handed over to be saved, with every field of each stay that it names, before and after (rule 5).
 
 Of requests:
@@ -87,8 +88,8 @@ The compiler also checks that only moves, arrivals and corrections reach the cod
 
 ### Where the proofs stop
 A proof can't see what SQL does, and trusts the libraries. So these are only tested:
-- Reading a request's JSON, looking up the caller's name, choosing unused ids, and the checks that come before a change, such as that no time is in the future and no stay is named twice.
-- Locking, loading and saving a history, saving a correction's record in the same transaction, and rolling both back after a refusal or a failure.
+- Reading a request's JSON, looking up the caller's name, taking a missing `at` as now, choosing unused ids, and the checks that come before a change, such as that no time is in the future and no stay is named twice.
+- Locking and loading a history, passing it to the proved code untouched, saving what that leaves, saving a correction's record in the same transaction, and rolling both back after a refusal or a failure.
 - The SQL that the condition on an instant becomes, and the rest of each query: choosing the piece or the room, and what the reply shows. Searches and lists aren't proved at all.
 - Signing in, roles, accounts, and whether a courier is on a trip.
 - That nothing else in a reply tells a courier where another piece is, or where theirs was before. They can tell roughly how many stays and trips there are, since ids are counted across all pieces.
