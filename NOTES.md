@@ -1,30 +1,18 @@
 # Notes
 
 ## Open questions
-- **Should a late move cut an earlier stay short by itself?** It doesn't. A move that's dated
-  before the piece's last one is refused, and a registrar enters it as a correction that says what
-  happens to the stays around it. The service never guesses where a piece went afterward.
-- **What may a courier do?** The spec only says that they sign in while they travel. Here a
-  registrar gives a courier a trip: one piece, one borrower and a span of time. During it they can
-  ask where that piece is, and record its move to that borrower. A registrar records its return.
 - **Should a piece's return end its trip?** It doesn't. Until the trip ends or is canceled, its
   courier still sees where the piece is, and can record another arrival, dated as early as just
   after the return. The history then says that the piece is on loan. The alternative is one arrival
   for each trip, and no access once the piece has left the borrower.
 - **Who can shut out an admin?** Nobody can disable or reset one, so an admin who leaves keeps their
   access. The alternative is to let admins manage each other, or to add a role above them.
-- **Should disabling a registrar end the codes that they gave out?** It doesn't. They can use one
-  that's still open to sign in as that courier, so reset those accounts too.
 - **Should a query's unknown field be refused, as a body's is?** It's ignored. So a room's contents
   with `?date=…` in place of `?at=…` are today's, and nothing in the reply says so.
 - **Should a search be more forgiving?** `émile` doesn't find Émile. And a search by place misses a
   piece's leaving if any gap follows, as when a form has it leave at 9:00 and arrive at 9:30.
-- **Should a mistyped piece or place be mendable?** It can't be renamed or merged. `1921.4` with a
-  space after it is another piece, so one work can have two histories, in two places.
-- **Does any other program write to the database?** One could change a stay and leave no record. A
-  trigger could keep a copy of each stay that's changed.
-- **May a courier tell roughly how many stays and trips there are?** They can, from the ids. Random
-  ids would hide that, and change the API.
+- **Should a stray space be refused?** `1921.4` with a space after it is another piece, so one work
+  can have two histories, in two places.
 
 ## Rules that must always hold
 1. No piece is ever in two places at once.
@@ -38,6 +26,8 @@
 
 ## Other rules
 - A move or a correction can't have a time in the future, by the server's clock.
+- A move that's dated before the piece's last one is refused, and a registrar enters it as a
+  correction that says what happens to the stays around it.
 - A question about the future gets the piece's open stay, as the last place known.
 - A correction may leave a gap, during which no place is known. Removing a stay doesn't lengthen
   its neighbors.
@@ -47,16 +37,20 @@
   `moved_by` or `recorded_by`, ignoring the case of A to Z only. `since` includes its instant, and
   `before` doesn't.
 - Each stay counts as a move, even one that a correction puts right after another in the same place.
+- A trip is for one piece, one borrower and a span of time. During it, its courier can ask where the
+  piece is and record its move to that borrower, and no more. A registrar records its return.
 - A courier can't date an arrival before the start of their trip. A registrar can be a courier too.
+- A courier can tell roughly how many stays and trips there are, from their ids.
 - A move that's refused as `before_last_move` names the piece's latest stay, whatever its date was.
 - A retry with an `Idempotency-Key` gets 409 `already_done`, and not the first reply, if that was
   over 1 MiB, its stay has been removed, or its courier has lost the trip.
-- Pieces, places and accounts are never renamed or deleted. Accession numbers and places' names
-  are unique, and are compared exactly.
+- Pieces, places and accounts are never renamed, merged or deleted. Accession numbers and places'
+  names are unique, and are compared exactly.
 - People manage only accounts of a lower role. Another admin is added by starting the server with a
   new `ADMIN_NAME` and `ADMIN_PASSWORD`.
 - A code works once, within seven days. No mail is sent, so whoever adds or resets an account sees
   its code, and could use it to sign in as that person.
+- Disabling someone doesn't end the codes that they gave out, so reset those accounts too.
 - A session ends after seven days, or twelve hours without a request. An account has at most 20,
   and another sign-in ends the one that was least recently used.
 - An account's name has at most 64 bytes. A password needs 8 characters, and can't be a common one.
@@ -64,3 +58,4 @@
   note 4,000. Times are in the years 0 to 9999, and are kept to the microsecond.
 - A change loads all of its piece's stays, and gets 500 if that's too much work. That can happen from
   about 35,000 stays, or if a correction names some 20 MB of notes.
+- No other program writes to the database. One that did could change a stay and leave no record.
