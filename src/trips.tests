@@ -1,7 +1,7 @@
 import keys { KeyChecks }
 import tasks
 import server/scenarios { wait }
-import ./scenes { add_person, day, move, place_at, try_add_trip, with_gallery }
+import ./scenes { Gallery, add_person, day, move, place_at, try_add_trip, with_gallery }
 
 with scenarios
 with Keys, KeyChecks = scenes.fake_keys()
@@ -102,10 +102,9 @@ test "a trip needs an account, a piece, a borrower and some time" {
   with_gallery(g => {
     (id, _) = add_person(g.desk, "cleo", "courier")
     expect try_add_trip(g, "nobody", day(1), day(2)).text_at("field") == "courier_id"
-    expect try_add_trip(scenes.Gallery { ..copy g, piece: 999 }, id, day(1), day(2))
-        .text_at("field")
+    expect try_add_trip(Gallery { ..copy g, piece: 999 }, id, day(1), day(2)).text_at("field")
       == "piece_id"
-    expect try_add_trip(scenes.Gallery { ..copy g, borrower: g.vault }, id, day(1), day(2))
+    expect try_add_trip(Gallery { ..copy g, borrower: g.vault }, id, day(1), day(2))
         .text_at("field")
       == "place_id"
     expect try_add_trip(g, id, day(1), day(1)).status() == 400
@@ -122,5 +121,64 @@ test "when a courier and a desk move a piece at the same instant, one succeeds" 
     })
 
     expect statuses.sorted() == [201, 409]
+  })
+}
+
+// ## A piece that has left the borrower
+
+fn arrive(courier: scenarios.TestClient, trip: Int, at: Moment) -> scenarios.Reply {
+  courier.post("/trips/{trip}/arrival", json.object().put("at", at).finish())
+}
+
+// Cleo's trip is trip 1, from day 11. The piece is in the vault from day 1, which is stay 1, and at
+// the borrower from day 12, which is stay 2.
+fn with_loan(scene: fn(Gallery, scenarios.TestClient)) {
+  with_gallery(g => {
+    (id, cleo) = add_person(g.desk, "cleo", "courier")
+    _ = move(g.desk, g.piece, g.vault, day(1))
+    expect try_add_trip(g, id, day(11), Clock.now() + 24h).int_at("id") == 1
+    expect arrive(cleo, 1, day(12)).status() == 201
+    scene(g, cleo)
+  })
+}
+
+test "a piece's return ends its trip" {
+  with_loan((g, cleo) => {
+    expect move(g.desk, g.piece, g.vault, day(21)).status() == 201
+    expect cleo.get("/trips/1/location").status() == 404
+    expect arrive(cleo, 1, day(22)).status() == 404
+    expect cleo.get("/trips").int_at("items.size") == 0
+    expect scenes.listed(g.desk.get("/trips"), "id") == [1]
+    expect place_at(g.desk, g.piece, day(31)) == g.vault
+  })
+}
+
+test "correcting a mistaken return reopens the trip, and leaving for no known place ends it" {
+  with_loan((g, cleo) => {
+    corrections = "/pieces/{g.piece}/corrections"
+    _ = move(g.desk, g.piece, g.vault, day(21))
+    undone = `{"reason":"Wrong piece","remove":[3],"amend":[{"id":2,"left_at":null}]}`
+    expect g.desk.post(corrections, undone).status() == 201
+    expect scenes.listed(cleo.get("/trips"), "id") == [1]
+    seen = cleo.get("/trips/1/location")
+    expect seen.text_at("place") == "Harbor Museum" and seen.text_at("since") == "{day(12)}"
+
+    ended = `{"reason":"Collected","amend":[{"id":2,"left_at":"2020-01-20T00:00:00Z"}]}`
+    expect g.desk.post(corrections, ended).status() == 201
+    expect_no_access(cleo, 1)
+  })
+}
+
+test "leaving the borrower ends a trip only if it's later than the trip's start" {
+  is_later = each(false, true)
+  with_gallery(g => {
+    (id, cleo) = add_person(g.desk, "cleo", "courier")
+    _ = move(g.desk, g.piece, g.borrower, day(1))
+    _ = move(g.desk, g.piece, g.vault, if is_later { day(11) + 1us } else { day(11) })
+    trip = try_add_trip(g, id, day(11), Clock.now() + 24h).int_at("id")
+    if is_later { return expect_no_access(cleo, trip) }
+
+    expect cleo.get("/trips/{trip}/location").text_at("place") == "Vault"
+    expect arrive(cleo, trip, day(12)).status() == 201
   })
 }
