@@ -111,6 +111,15 @@ fn with_world(scene: fn(World)) {
   })
 }
 
+// It's over if the piece was at the borrower on one day of the trip, and wasn't on the next.
+fn World.is_trip_over(self, model: Model) -> Bool {
+  is_lent = [2, 3, 4, 5, 6].map(n => {
+    entries_on(model.entries, @pieces[1], day(n)).any(entry => entry.place_id == @rooms[3])
+  })
+
+  [0, 1, 2, 3].any(at => is_lent[at] and not is_lent[at + 1])
+}
+
 // The fields of a move, an arrival, an addition or an amendment. One that's none isn't sent.
 data Sent is Json {
   id: Int? = none,
@@ -181,7 +190,9 @@ fn World.take(self, edit model: Model, step: Step) {
       sent = Sent { at: day(n), note: remark.map(each_remark => Text(each_remark.name)) }
       reply = @courier.post("/trips/{@trip}/arrival", json.encode(sent))
       visit = Visit { room: 3, from: n, to: none, mover: none, remark }
-      if n < 2 {
+      if @is_trip_over(model) {
+        expect reply.status() == 404
+      } else if n < 2 {
         expect reply.status() == 400
       } else {
         model.expect_move(@entry_for("cleo", 1, visit), reply)
@@ -284,9 +295,15 @@ fn World.expect_same_as(self, model: Model) {
 
   for n in -1..=6 { @expect_same_on(model, day(n)) }
 
+  seen = @courier.get("/trips/{@trip}/location")
+  if @is_trip_over(model) {
+    expect seen.status() == 404
+    return
+  }
+
   now = entries_on(model.entries, @pieces[1], day(98)).first()
-  seen = @courier.get("/trips/{@trip}/location").json_at("since")
-  expect seen == if now is some(entry) { json.encode(entry.arrived_at) } else { "null" }
+  expect seen.json_at("since")
+    == if now is some(entry) { json.encode(entry.arrived_at) } else { "null" }
 }
 
 fn World.expect_same_on(self, model: Model, date: Moment) {

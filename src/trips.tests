@@ -182,3 +182,60 @@ test "leaving the borrower ends a trip only if it's later than the trip's start"
     expect arrive(cleo, trip, day(12)).status() == 201
   })
 }
+
+type Whereabouts = unknown | home | borrower | other_borrower
+
+// Each history is a piece's, and has a stay for each of days 1 to 4 on which its place is known.
+test "in every history, a courier has the trip exactly until the piece leaves the borrower" {
+  set_time_limit(5m)
+  first_two = [each(Whereabouts.all), each(Whereabouts.all)]
+  with_gallery(g => {
+    (id, cleo) = add_person(g.desk, "cleo", "courier")
+    places = [0, g.vault, g.borrower, scenes.add_place(g.desk, "Hill Museum", "loan")]
+    var under_way = List<Int>()
+    for n in 0..16 {
+      days = [first_two[0], first_two[1], Whereabouts.all[n / 4], Whereabouts.all[n % 4]]
+      lent = Gallery { ..copy g, piece: scenes.add_piece(g.desk, "2001.{n}") }
+      trip = try_add_trip(lent, id, day(2), Clock.now() + 1h).int_at("id")
+      for at, where_it_was in days {
+        if where_it_was is :unknown { continue }
+        left_at = if at == 3 { "null" } else { json.encode(day(at + 2)) }
+        body = """
+          \{"reason":"Ledger","add":[\{"place_id":{places[Int(where_it_was)]},
+          "arrived_at":"{day(at + 1)}","left_at":{left_at}}]}
+          """
+        expect g.desk.post("/pieces/{lent.piece}/corrections", body).status() == 201
+      }
+
+      // Leaving as day 2 begins isn't later than the trip's start.
+      if [1, 2].any(at => days[at] is :borrower and days[at + 1] is not :borrower) {
+        expect_no_access(cleo, trip)
+      } else {
+        under_way.push(trip)
+        expect cleo.get("/trips/{trip}/location").status() == 200
+        expect arrive(cleo, trip, day(9)).status() == if days[3] is :borrower { 409 } else { 201 }
+      }
+    }
+
+    expect scenes.listed(cleo.get("/trips"), "id") == under_way
+    expect g.desk.get("/trips").int_at("items.size") == 16
+  })
+}
+
+test "a courier who calls just as the piece leaves can't move it, or see where it went" {
+  is_by_correction = each(false, true)
+  with_loan((g, cleo) => {
+    ended = `{"reason":"Collected","amend":[{"id":2,"left_at":"2020-01-21T00:00:00Z"}]}`
+    replies = simulate(only: [], () => tasks.map_index(3, i => match i {
+      0 => arrive(cleo, 1, day(22))
+      1 => cleo.get("/trips/1/location")
+      _ if is_by_correction => g.desk.post("/pieces/{g.piece}/corrections", ended)
+      else => move(g.desk, g.piece, g.vault, day(21))
+    }))
+
+    expect replies[0].status() == 404 or replies[0].contains("already_there")
+    expect replies[1].status() == 404 or replies[1].contains("Harbor Museum")
+    expect replies[2].status() == 201
+    expect place_at(g.desk, g.piece, day(31)) == if is_by_correction { none } else { g.vault }
+  })
+}
