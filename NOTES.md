@@ -1,10 +1,6 @@
 # Notes
 
 ## Open questions
-- **Should a piece's return end its trip?** It doesn't. Until the trip ends or is canceled, its
-  courier still sees where the piece is, and can record another arrival, dated as early as just
-  after the return. The history then says that the piece is on loan. The alternative is one arrival
-  for each trip, and no access once the piece has left the borrower.
 - **Who can shut out an admin?** Nobody can disable or reset one, so an admin who leaves keeps their
   access. The alternative is to let admins manage each other, or to add a role above them.
 - **Should a query's unknown field be refused, as a body's is?** It's ignored. So a room's contents
@@ -23,6 +19,8 @@
 5. A recorded move changes only by a registrar's correction, and what that replaced is kept.
 6. Nobody sees anything without signing in, and a courier reaches only the pieces that they're
    traveling with.
+7. Once a piece has left the borrower, that trip's courier can neither see it nor move it, even by
+   an arrival sent at the same moment as the return.
 
 ## Other rules
 - A move or a correction can't have a time in the future, by the server's clock.
@@ -39,6 +37,9 @@
 - Each stay counts as a move, even one that a correction puts right after another in the same place.
 - A trip is for one piece, one borrower and a span of time. During it, its courier can ask where the
   piece is and record its move to that borrower, and no more. A registrar records its return.
+- A trip is over at `ends_at`, or once its piece has left the borrower, for another place or for
+  none known, later than the trip's start. That goes by the history as it stands, so a correction
+  can end a trip or reopen it. Two stays at the borrower with no gap between them aren't a leaving.
 - A courier can't date an arrival before the start of their trip. A registrar can be a courier too.
 - A courier can tell roughly how many stays and trips there are, from their ids.
 - A move that's refused as `before_last_move` names the piece's latest stay, whatever its date was.

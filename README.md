@@ -49,7 +49,7 @@ In a correction, `add` lists stays, each with `place_id`, `arrived_at`, `left_at
 
 | For couriers | Takes | Does |
 |-|-|-|
-| `GET /trips` | | Their own trips that haven't ended |
+| `GET /trips` | | Their own trips that aren't over. A trip ends early if its piece leaves the borrower |
 | `GET /trips/:id/location` | | Where the piece is now |
 | `POST /trips/:id/arrival` | `at?`, `note?` | Records the move to the borrower |
 
@@ -91,7 +91,7 @@ A proof can't see what SQL does, and trusts the libraries. So these are only tes
 - Reading a request's JSON, looking up the caller's name, taking a missing `at` as now, choosing unused ids, and the checks that come before a change, such as that no time is in the future and no stay is named twice.
 - Locking and loading a history, passing it to the proved code untouched, saving what that leaves, saving a correction's record in the same transaction, and rolling both back after a refusal or a failure.
 - The SQL that the condition on an instant becomes, and the rest of each query: choosing the piece or the room, and what the reply shows. Searches and lists aren't proved at all.
-- Signing in, roles, accounts, and whether a courier is on a trip.
+- Signing in, roles, accounts, and whether a courier is on a trip, including that it's over once the piece has left the borrower (rule 7).
 - That nothing else in a reply tells a courier where another piece is, or where theirs was before. They can tell roughly how many stays and trips there are, since ids are counted across all pieces.
 
 ### Checked as it runs

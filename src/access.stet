@@ -106,9 +106,20 @@ fn every_trip() -> sql.Rows<Trip> {
 
 pub fn described_trips(_: Registrar) -> sql.Rows<Trip> { every_trip() }
 
-// Returns the caller's trips that are under way or still to come.
+// Returns the caller's trips that are under way or still to come. A trip is over at `ends_at`, or
+// once its piece has left the borrower since it began. A correction can split a stay there in two,
+// and the piece hasn't left in between.
 pub fn own_trips(caller: http.SignedIn<Text>) -> sql.Rows<Trip> {
-  every_trip().where("courier_id = {caller.id} and ends_at > {Clock.now()}")
+  """
+    select * from {every_trip()} trip
+    where courier_id = {caller.id} and ends_at > {Clock.now()} and not exists (
+      select from {Stays.rows()} loan
+      where loan.piece_id = trip.piece_id and loan.place_id = trip.place_id
+        and loan.left_at > trip.starts_at and not exists (
+          select from {Stays.rows()} next
+          where next.piece_id = loan.piece_id and next.place_id = loan.place_id
+            and next.arrived_at = loan.left_at))
+    """
 }
 
 // The courier of the trip in the path, while it's under way. Anyone else gets 404.

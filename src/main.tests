@@ -45,8 +45,12 @@ fn set_up_courier(name: Str) -> Customer {
     List.filled_by(2, _ => scenes.try_add_trip(g, id, day(1), Clock.now() + 240h).int_at("id"))
   _ = courier.get("/trips?after={courier.get("/trips?limit=1").text_at("next")}")
   arrival = json.object().put("at", Clock.now()).put("note", "Crate dented").finish()
-  expect courier.post("/trips/{trips[0]}/arrival", arrival).status() == 201
-  expect move(desk, piece, room, Clock.now()).status() == 201
+  arrived = courier.post("/trips/{trips[0]}/arrival", arrival).int_at("id")
+
+  // Correcting the arrival's place lets it be sent again. A move back would end the trips.
+  misplaced = json.object().put("id", arrived).put("place_id", room).finish()
+  undone = "\{\"reason\":\"Form of {name}\",\"amend\":[{misplaced}]}"
+  expect desk.post("/pieces/{piece}/corrections", undone).status() == 201
 
   Customer {
     people: [courier],
