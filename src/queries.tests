@@ -35,3 +35,87 @@ test "a route takes all of its fields together, and the health check takes any" 
     expect anonymous().get("/healthz?x=1").status() == 200
   })
 }
+
+// Every route but the health check, with the fields that README.md gives its query.
+const routes: [(Str, Str, Str)] = [
+  ("POST", "/login", ""),
+  ("POST", "/join", ""),
+  ("POST", "/password", ""),
+  ("POST", "/logout", ""),
+  ("GET", "/accounts", "after limit"),
+  ("POST", "/accounts", ""),
+  ("POST", "/accounts/nobody/disable", ""),
+  ("POST", "/accounts/nobody/enable", ""),
+  ("POST", "/accounts/nobody/reset", ""),
+  ("GET", "/places", "after limit"),
+  ("POST", "/places", ""),
+  ("GET", "/places/1/contents", "at after limit"),
+  ("GET", "/pieces", "accession_number after limit"),
+  ("POST", "/pieces", ""),
+  ("GET", "/pieces/1", ""),
+  ("GET", "/pieces/1/location", "at"),
+  ("GET", "/pieces/1/stays", "after limit"),
+  ("POST", "/pieces/1/moves", ""),
+  ("GET", "/pieces/1/corrections", "after limit"),
+  ("POST", "/pieces/1/corrections", ""),
+  ("GET", "/moves", "piece_id place_id person since before after limit"),
+  ("GET", "/trips", "after limit"),
+  ("POST", "/trips", ""),
+  ("DELETE", "/trips/1", ""),
+  ("GET", "/trips/1/location", ""),
+  ("POST", "/trips/1/arrival", ""),
+]
+
+// A field that's sent twice is refused when it's read, which shows that it wasn't ignored.
+test "every route reads each field of its query, or refuses it" {
+  set_time_limit(5m)
+  names = Set.of(routes.flat_map(route => route.2.words().map(name => Text(name))) + ["id", "AT"])
+  with_gallery(g => {
+    for (method, path, taken) in routes {
+      for name in names {
+        reply = g.desk.call(method, "{path}?{name}=1&{name}=1", "")
+        expect reply.status() == 400 and reply.text_at("field") == name
+        expect reply.contains("unknown_name") == not taken.words().has(name)
+      }
+    }
+  })
+}
+
+test "a stranger or a courier who may not use a route is told that first" {
+  with_gallery(g => {
+    (_, cleo) = scenes.add_person(g.desk, "cleo", "courier")
+    for (method, path, _) in routes {
+      for client in [anonymous(), cleo] {
+        if path == "/logout" and client.name == "cleo" { continue }
+        usual = client.call(method, path, "").status()
+        expect client.call(method, "{path}?date=1", "").status()
+          == if usual is 401 | 403 { usual } else { 400 }
+      }
+    }
+  })
+}
+
+test "a field is known by its decoded name, wherever it comes and whatever its value" {
+  with_gallery(g => {
+    unknown = [
+      ("date", "date"),
+      ("date=", "date"),
+      ("limit=1&&date=1", "date"),
+      ("d%61te=1", "date"),
+      ("limit[]=1", "limit[]"),
+      ("+limit=1", " limit"),
+      ("?limit=1", "?limit"),
+      ("%ff=1", "\u{fffd}"),
+    ]
+    for (query, name) in unknown { expect_unknown(g.desk.get("/places?{query}"), name) }
+    expect g.desk.get("/places?=1").text_at("code") == "unknown_name"
+
+    for query in ["l%69mit=1", "&limit=1&"] {
+      expect g.desk.get("/places?{query}").int_at("items.size") == 1
+    }
+
+    expect g.desk.get("/places?").status() == 200
+    expect g.desk.call("HEAD", "/places?limit=1", "").status() == 200
+    expect g.desk.call("HEAD", "/places?date=1", "").status() == 400
+  })
+}
