@@ -3,8 +3,8 @@
 ## Open questions
 - **Who can shut out an admin?** Nobody can disable or reset one, so an admin who leaves keeps their
   access. The alternative is to let admins manage each other, or to add a role above them.
-- **Should a query's unknown field be refused, as a body's is?** It's ignored. So a room's contents
-  with `?date=…` in place of `?at=…` are today's, and nothing in the reply says so.
+- **Should a blank filter be refused?** It isn't. `/moves?place_id=` is read as no filter, as a blank
+  `after` is read as the first page, so it lists every move. Only a blank `at` is refused.
 - **Should a search be more forgiving?** `émile` doesn't find Émile. And a search by place misses a
   piece's leaving if any gap follows, as when a form has it leave at 9:00 and arrive at 9:30.
 - **Should a stray space be refused?** `1921.4` with a space after it is another piece, so one work
@@ -21,6 +21,7 @@
    traveling with.
 7. Once a piece has left the borrower, that trip's courier can neither see it nor move it, even by
    an arrival sent at the same moment as the return.
+8. No request is carried out with a field of its query ignored. The health check is the exception.
 
 ## Other rules
 - A move or a correction can't have a time in the future, by the server's clock.
@@ -42,6 +43,8 @@
   can end a trip or reopen it. Two stays at the borrower with no gap between them aren't a leaving.
 - A courier can't date an arrival before the start of their trip. A registrar can be a courier too.
 - A courier can tell roughly how many stays and trips there are, from their ids.
+- A query's unknown field is refused after a stranger's 401 and a 403 for a route that's for
+  registrars, and before anything is looked up. If there are several, the first is named.
 - A move that's refused as `before_last_move` names the piece's latest stay, whatever its date was.
 - A retry with an `Idempotency-Key` gets 409 `already_done`, and not the first reply, if that was
   over 1 MiB, its stay has been removed, or its courier has lost the trip.

@@ -63,6 +63,7 @@ In a correction, `add` lists stays, each with `place_id`, `arrived_at`, `left_at
 - Times are RFC 3339 with an offset, and `at` defaults to now. In a URL, write a `+` as `%2B`.
 - A list has up to `limit` `items`, at most 200. Pass its `next` as `after` for more. A page of corrections also ends once it has 1 MiB.
 - A refusal is `{"error": …}`, and some have a `code`. A history's are 409s: `two_places`, `no_time`, `no_such_stay`, `before_last_move` and `already_there`.
+- A field that a route doesn't take, in its body or its query, gets 400 `unknown_name`, with its name in `field`. Only `/healthz` ignores its query.
 - Send an `Idempotency-Key` header with a move or a correction, and a retry within a day isn't made again. It gets the first reply, or 409 `already_done`. A later retry counts as new.
 
 ## What's proved, and what's tested
@@ -89,6 +90,7 @@ The compiler also checks that only moves, arrivals and corrections reach the cod
 ### Where the proofs stop
 A proof can't see what SQL does, and trusts the libraries. So these are only tested:
 - Reading a request's JSON, looking up the caller's name, taking a missing `at` as now, choosing unused ids, and the checks that come before a change, such as that no time is in the future and no stay is named twice.
+- Refusing a query's unknown fields (rule 8).
 - Locking and loading a history, passing it to the proved code untouched, saving what that leaves, saving a correction's record in the same transaction, and rolling both back after a refusal or a failure.
 - The SQL that the condition on an instant becomes, and the rest of each query: choosing the piece or the room, and what the reply shows. Searches and lists aren't proved at all.
 - Signing in, roles, accounts, and whether a courier is on a trip, including that it's over once the piece has left the borrower (rule 7).

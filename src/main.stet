@@ -19,6 +19,7 @@ import ./database
 import ./moves
 import ./pieces
 import ./places
+import ./queries
 import ./search
 import ./stays
 import ./trips
@@ -95,6 +96,7 @@ fn main() {
         request => members_sql.identify_caller(request, database.accounts),
         http.json_errors,
         add_routes,
+        order: queries.KnownFieldsOnly {},
       )
     }
   })
