@@ -46,13 +46,36 @@ test "a search ignores the case of A to Z only" {
   })
 }
 
-test "a move says where it came from, unless it follows a gap" {
+test "a move says where it came from, even across a gap" {
   with_moves(g => {
     latest = "/moves?limit=1"
     expect g.desk.get(latest).int_at("items.0.from_place_id") == g.hall
     _ = g.desk.post("/pieces/{g.piece}/corrections", `{"reason":"Never hung","remove":[2]}`)
-    expect g.desk.get(latest).json_at("items.0.from_place_id") == "null"
+    expect g.desk.get(latest).int_at("items.0.from_place_id") == g.vault
     expect g.desk.get(latest).int_at("items.0.to_place_id") == g.lab
+  })
+}
+
+test "a room's moves show a piece that left at 9:00, and reached the next at 9:30" {
+  with_gallery(g => {
+    nine = day(63) + 9h
+    _ = move(g.desk, g.piece, g.vault, day(1))
+    _ = move(g.desk, g.piece, g.lab, nine + 30m)
+    amendment = json.object().put("id", 1).put("left_at", nine).finish()
+    _ = g.desk.post(
+      "/pieces/{g.piece}/corrections",
+      "\{\"reason\":\"Form\",\"amend\":[{amendment}]}",
+    )
+
+    found = g.desk.get("/moves?piece_id={g.piece}&place_id={g.vault}")
+    expect scenes.listed(found, "to_place_id") == [g.lab, g.vault]
+    expect found.int_at("items.0.from_place_id") == g.vault
+    expect found.text_at("items.0.left_at") == "2020-03-03T09:00:00.000Z"
+    expect found.text_at("items.0.at") == "2020-03-03T09:30:00.000Z"
+    expect found.text_at("items.1.at") == "2020-01-01T00:00:00.000Z"
+    expect found.json_at("items.1.from_place_id") == "null"
+    expect found.json_at("items.1.left_at") == "null"
+    expect scenes.place_at(g.desk, g.piece, nine + 15m) is none
   })
 }
 
