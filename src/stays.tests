@@ -331,6 +331,7 @@ data Found is Json {
   piece_id: Int,
   accession_number: Text,
   from_place_id: Int?,
+  left_at: Moment?,
   to_place_id: Int,
   at: Moment,
   moved_by: Text,
@@ -338,14 +339,24 @@ data Found is Json {
   note: Text,
 }
 
-// Returns every move, newest first. Each comes from wherever its piece was on the day before.
+// Returns the piece's stay on the last day before this one began that its place is known.
+fn Model.previous(self, entry: Entry) -> Entry? {
+  for days_back in 1..=6 {
+    date = entry.arrived_at - 24h * days_back
+    if entries_on(@entries, entry.piece_id, date).first() is some(found) { return found }
+  }
+
+  none
+}
+
+// Returns every move, newest first.
 fn World.moves_in(self, model: Model) -> List<Found> {
   moves = model.entries.map(entry => Found {
     id: entry.id,
     piece_id: entry.piece_id,
     accession_number: if entry.piece_id == @pieces[0] { "1921.4" } else { "1987.12" },
-    from_place_id: entries_on(model.entries, entry.piece_id, entry.arrived_at - 24h)
-      .first()?.place_id,
+    from_place_id: model.previous(entry)?.place_id,
+    left_at: model.previous(entry)?.left_at,
     to_place_id: entry.place_id,
     at: entry.arrived_at,
     moved_by: entry.moved_by,
@@ -413,5 +424,25 @@ test "moves, corrections and searches agree with a calendar" (
     }
 
     for question in plain_questions() + questions { world.expect_same_search(model, question) }
+  })
+}
+
+// Few generated corrections are accepted, so this tries each way to change one of three stays.
+test "searches agree with the calendar after any stay is added, removed or moved in time" {
+  set_time_limit(5m)
+  (kind, pick, from) = (each(0..3), each(0..3), each(0..=6))
+  with_world(world => {
+    var model = Model {}
+    for room in 0..3 {
+      visit = Visit { room, from: 2 * room + 1, to: 2 * room + 2, mover: none, remark: none }
+      world.take(edit model, :correct(:admin, 0, :add(visit)))
+    }
+
+    visit = Visit { room: 3, from, to: Day.of(from + 1), mover: none, remark: none }
+    patch = Patch { ..visit.as_patch(), to: some(visit.to) }
+    changes: List<Edit> = [:add(visit), :remove(pick), :amend(pick, patch)]
+    world.take(edit model, :correct(:admin, 0, changes[kind]))
+    world.expect_same_search(model, Question {})
+    for room in 0..=3 { world.expect_same_search(model, Question { room }) }
   })
 }
