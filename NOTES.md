@@ -5,8 +5,7 @@
   access. The alternative is to let admins manage each other, or to add a role above them.
 - **Should a blank filter be refused?** It isn't. `/moves?place_id=` is read as no filter, as a blank
   `after` is read as the first page, so it lists every move. Only a blank `at` is refused.
-- **Should a search be more forgiving?** `émile` doesn't find Émile. And a search by place misses a
-  piece's leaving if any gap follows, as when a form has it leave at 9:00 and arrive at 9:30.
+- **Should a search be more forgiving?** `émile` doesn't find Émile.
 - **Should a stray space be refused?** `1921.4` with a space after it is another piece, so one work
   can have two histories, in two places.
 
@@ -32,9 +31,11 @@
   its neighbors.
 - `moved_by` is free text, since a handler may have no account, and defaults to the caller's name.
   `recorded_by` is the account that first entered the stay, and no correction changes it.
-- A search by place finds moves into it, and those straight out of it. One by person finds part of
-  `moved_by` or `recorded_by`, ignoring the case of A to Z only. `since` includes its instant, and
-  `before` doesn't.
+- A search by place finds moves into it, and those out of it, even across a gap. If a piece left and
+  hasn't arrived anywhere since, there's no move to find yet.
+- A search by person finds part of `moved_by` or `recorded_by`, ignoring the case of A to Z only.
+- A search's order, `since` and `before` go by `at`. `since` includes its instant, and `before`
+  doesn't.
 - Each stay counts as a move, even one that a correction puts right after another in the same place.
 - A trip is for one piece, one borrower and a span of time. During it, its courier can ask where the
   piece is and record its move to that borrower, and no more. A registrar records its return.

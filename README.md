@@ -39,7 +39,7 @@ Each move begins a *stay*, which runs from `arrived_at` up to, but not including
 | `GET /pieces/:id/location` | `at?` | The `place` and the `stay`, or nulls if none is known |
 | `GET /places/:id/contents` | `at?` | The pieces that were there |
 | `GET /pieces/:id/stays`, `/pieces/:id/corrections` | | The history, and each correction with its stays before and after |
-| `GET /moves` | `piece_id?`, `place_id?`, `person?`, `since?`, `before?` | Searches moves, newest first |
+| `GET /moves` | `piece_id?`, `place_id?`, `person?`, `since?`, `before?` | Searches moves, newest first. `from_place_id` and `left_at` are from the piece's previous stay, even across a gap, or null for its first |
 | `POST /trips` | `courier_id`, `piece_id`, `place_id`, `starts_at`, `ends_at` | Sends a courier with a piece to a borrower |
 | `GET /trips`, `DELETE /trips/:id` | | Lists or cancels trips |
 | `POST /accounts` | `name`, `role` | Adds a `courier`, or for an admin, a `registrar`. Returns a `code` to hand over |

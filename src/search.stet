@@ -1,4 +1,4 @@
-// Searching moves. A move is the start of a stay, and comes from the stay that ended just then.
+// Searching moves. A move is the start of a stay, and comes from the piece's previous stay.
 import filters { Filter }
 import json { Json }
 import sql { Row }
@@ -12,14 +12,15 @@ import ./time_filter
 
 pub fn add_routes(edit router: http.Router<Text>) { router.read("GET /moves", search_moves) }
 
-// `id` is that of the stay which it began. `from_place_id` is null if no place is known just
-// before.
+// `id` is that of the stay which it began. `from_place_id` and `left_at` are those of the previous
+// stay, even across a gap, and are null for a piece's first.
 data Move is Row {
   id: Int,
   piece_id: Int,
   accession_number: Text,
   title: Text,
   from_place_id: Int?,
+  left_at: Moment?,
   to_place_id: Int,
   at: Moment,
   moved_by: Text,
@@ -45,13 +46,15 @@ fn moves_table(registrar: Registrar, place_id: Int?) -> db_query.Table {
 
   rows: sql.Rows<TimedMove> = """
     select stay.id, stay.piece_id, piece.accession_number, piece.title,
-      previous.place_id as from_place_id, stay.place_id as to_place_id, stay.arrived_at as at,
-      stay.moved_by, stay.recorded_by, stay.note,
+      previous.place_id as from_place_id, previous.left_at, stay.place_id as to_place_id,
+      stay.arrived_at as at, stay.moved_by, stay.recorded_by, stay.note,
       (extract(epoch from stay.arrived_at) * 1000000)::bigint as at_micros
     from {candidates} stay
     join {access.pieces(registrar)} piece on piece.id = stay.piece_id
-    left join {stays} previous
-      on previous.piece_id = stay.piece_id and previous.left_at = stay.arrived_at
+    left join lateral (
+      select place_id, left_at from {stays} earlier
+      where earlier.piece_id = stay.piece_id and earlier.arrived_at < stay.arrived_at
+      order by earlier.arrived_at desc limit 1) previous on true
     """
   db_query.table(
     rows,
@@ -61,6 +64,7 @@ fn moves_table(registrar: Registrar, place_id: Int?) -> db_query.Table {
       column("accession_number", :text),
       column("title", :text),
       column("from_place_id", :int),
+      column("left_at", :time),
       column("to_place_id", :int),
       column("at", :time),
       column("at_micros", :int),
