@@ -37,12 +37,25 @@ test "a person's name is only ever text" {
   })
 }
 
-test "a search ignores the case of A to Z only" {
+// Records a move by each of these people, so that the first one's is move 1.
+fn with_movers(names: [Text], scene: fn(Gallery)) {
   with_gallery(g => {
-    body = json.object().put("place_id", g.hall).put("moved_by", "Émile").finish()
-    _ = g.desk.post("/pieces/{g.piece}/moves", body)
-    expect g.found("person={"ÉMILE".percent_encode()}") == [1]
-    expect g.found("person={"émile".percent_encode()}") == []
+    for at, name in names {
+      body = json.object().put("place_id", [g.hall, g.lab][at % 2]).put("moved_by", name)
+      expect g.desk.post("/pieces/{g.piece}/moves", body.put("at", day(at)).finish()).status()
+        == 201
+    }
+
+    scene(g)
+  })
+}
+
+fn Gallery.found_by(self, person: Str) -> List<Int> { @found("person={person.percent_encode()}") }
+
+test "a search ignores case in any alphabet, but not accents" {
+  with_movers(["Émile Roux", "Ольга Белова"], g => {
+    expect g.found_by("émile") == [1] and g.found_by("ÉMILE") == [1] and g.found_by("emile") == []
+    expect g.found_by("ольга") == [2]
   })
 }
 
