@@ -1,4 +1,5 @@
 import keys { KeyChecks }
+import unicode
 import server/scenarios
 import ./scenes { Gallery, day, move, with_gallery }
 
@@ -56,6 +57,92 @@ test "a search ignores case in any alphabet, but not accents" {
   with_movers(["Émile Roux", "Ольга Белова"], g => {
     expect g.found_by("émile") == [1] and g.found_by("ÉMILE") == [1] and g.found_by("emile") == []
     expect g.found_by("ольга") == [2]
+  })
+}
+
+fn is_paired_capital(c: Char) -> Bool {
+  unicode.lower_char(c) != c and unicode.upper_char(unicode.lower_char(c)) == c
+}
+
+test "every letter that has a capital and a small form is found by the other" {
+  var capitals = List<Text>()
+  for code in u32(0)..0x20000 {
+    if Char.of(code) is some(c) and is_paired_capital(c) { capitals.push("{c}") }
+  }
+
+  expect capitals.size > 1_400
+  names = capitals.chunks(500).map(letters => letters.join(""))
+  with_movers(names + names.map(name => unicode.lower_simple(name)), g => {
+    for at, name in names {
+      both = [names.size + at + 1, at + 1]
+      expect g.found_by(name) == both and g.found_by(unicode.lower_simple(name)) == both
+    }
+  })
+}
+
+// Letters that differ by case or by an accent, and signs that mean something in a pattern.
+const signs: List<Text> = [
+  "e",
+  "E",
+  "é",
+  "É",
+  "è",
+  "ё",
+  "Ё",
+  "σ",
+  "ς",
+  "Σ",
+  "k",
+  "\u{212a}",
+  "ß",
+  "ẞ",
+  "İ",
+  "ı",
+  "𐐀",
+  "𐐨",
+  "芳",
+  "%",
+  "_",
+  "\\",
+  ".",
+  "*",
+  "[",
+  "]",
+  "^",
+  "(",
+  "|",
+  "-",
+  "\n",
+]
+
+test "a search finds just the names that have its text, once both are case folded" {
+  set_time_limit(5m)
+  names = signs.map(sign => "Z{sign}é") + signs.map(sign => "Z{sign}{sign}")
+  with_movers(names, g => {
+    for text in names + signs + signs.map(sign => "z{sign}É") {
+      var expected = List<Int>()
+      for at, name in reverse names {
+        if unicode.fold_simple(name).contains(unicode.fold_simple(text)) { expected.push(at + 1) }
+      }
+
+      expect g.found_by(text) == expected
+    }
+  })
+}
+
+test "the person who recorded a move is found in any case too" {
+  with_gallery(g => {
+    (_, olga) = scenes.add_person(g.desk, "Ольга", "registrar")
+    body = json.object().put("place_id", g.hall).put("moved_by", "Bo Lind").finish()
+    expect olga.post("/pieces/{g.piece}/moves", body).status() == 201
+    expect g.found_by("оЛЬГА") == [1] and g.found_by("LindОльга") == []
+  })
+}
+
+test "a text that's longer than any name finds nothing" {
+  with_movers(["é".repeat(500)], g => {
+    expect g.found_by("É".repeat(500)) == [1]
+    expect g.found_by("É".repeat(501)) == [] and g.found_by("É".repeat(5_000)) == []
   })
 }
 
