@@ -5,7 +5,6 @@
   access. The alternative is to let admins manage each other, or to add a role above them.
 - **Should a blank filter be refused?** It isn't. `/moves?place_id=` is read as no filter, as a blank
   `after` is read as the first page, so it lists every move. Only a blank `at` is refused.
-- **Should a search be more forgiving?** `émile` doesn't find Émile.
 - **Should a stray space be refused?** `1921.4` with a space after it is another piece, so one work
   can have two histories, in two places.
 
@@ -33,7 +32,9 @@
   `recorded_by` is the account that first entered the stay, and no correction changes it.
 - A search by place finds moves into it, and those out of it, even across a gap. If a piece left and
   hasn't arrived anywhere since, there's no move to find yet.
-- A search by person finds part of `moved_by` or `recorded_by`, ignoring the case of A to Z only.
+- A search by person finds part of `moved_by` or `recorded_by`, ignoring case in any alphabet, by
+  Unicode's simple case folding. So σ finds ς, but ss doesn't find ß, and i finds neither İ nor ı.
+  Accents count, and one that's typed as a separate mark differs from a ready-made letter.
 - A search's order, `since` and `before` go by `at`. `since` includes its instant, and `before`
   doesn't.
 - Each stay counts as a move, even one that a correction puts right after another in the same place.

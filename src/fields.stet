@@ -3,8 +3,10 @@ import error
 import unicode
 import server/owned
 
+pub const max_name_chars = 500
+
 pub type Name = Text
-  where it.char_count() <= 500, "can't be over 500 characters",
+  where it.char_count() <= max_name_chars, "can't be over 500 characters",
     not unicode.trim(it).is_empty(), "can't be blank"
 
 pub type Note = Text where it.char_count() <= 4_000, "can't be over 4,000 characters"

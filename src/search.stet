@@ -6,7 +6,8 @@ import server/db { Page }
 import server/db_query { column }
 import server/http
 import server/verbs { Verbs }
-import ./access { Registrar }
+import ./access { Registrar, Stays }
+import ./any_case
 import ./fields { Instant, Paging }
 import ./time_filter
 
@@ -32,17 +33,25 @@ Move is Json { writes_null = true }
 
 data TimedMove is Row { move: Move, at_micros: Int }
 
-fn moves_table(registrar: Registrar, place_id: Int?) -> db_query.Table {
+fn by_person(stays: sql.Rows<Stays>, text: Str) -> sql.Rows<Stays> {
+  // One character more than a name can have already finds nothing, and a long pattern is slow.
+  regex = any_case.regex(text.char_list().first_items(fields.max_name_chars + 1))
+  stays.where("moved_by ~ {regex} or recorded_by ~ {regex}")
+}
+
+fn moves_table(registrar: Registrar, search: Search) -> db_query.Table {
   stays = access.stays(registrar)
 
   // This changes no result. No index serves "from or to", so without it a search for a place that's
   // seldom used would read every move.
   var candidates = access.stays(registrar)
-  if place_id is some(id) {
+  if search.place_id is some(id) {
     candidates = candidates.where(
       "piece_id in (select visit.piece_id from {stays} visit where visit.place_id = {id})"
     )
   }
+
+  if search.person is some(text) { candidates = by_person(candidates, text) }
 
   rows: sql.Rows<TimedMove> = """
     select stay.id, stay.piece_id, piece.accession_number, piece.title,
@@ -93,11 +102,6 @@ fn Search.filter(self) -> Filter {
     terms.push(:any_of(ends.map(end => filters.compare(end, :equal, :int(id)))))
   }
 
-  if @person is some(name) {
-    people = ["moved_by", "recorded_by"]
-    terms.push(:any_of(people.map(who => filters.compare(who, :contains, :text(name)))))
-  }
-
   if @since is some(at) { terms.push(time_filter.compare("at", :at_least, at)) }
   if @before is some(at) { terms.push(time_filter.compare("at", :less, at)) }
 
@@ -106,11 +110,7 @@ fn Search.filter(self) -> Filter {
 
 fn search_moves(registrar: Registrar, search: Search, paging: Paging) -> Page<Move> {
   newest_first = filters.parse_sort("-at,-id")
-  query = db_query.build(
-    "moves",
-    search.filter(),
-    newest_first,
-    _ => moves_table(registrar, search.place_id),
-  )
+  query =
+    db_query.build("moves", search.filter(), newest_first, _ => moves_table(registrar, search))
   query.page<Move>(paging.page())
 }
