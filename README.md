@@ -3,7 +3,7 @@
 An HTTP service on Postgres. Staff record each move of a gallery's pieces between rooms, storage, the lab and loans, and correct the past when a form turns up late. It answers where a piece was, and what was in a room, at any instant. Any number of copies can share the database.
 
 ## Running it
-Build it with `stet build`, which writes tmp/main. It needs Postgres 14 or later, and makes its own tables.
+Build it with `stet build`, which writes tmp/main. It needs Postgres 14 or later, and makes its own tables. The first start on an earlier version's database indexes its moves, which takes about ten seconds for a million. Stop the earlier version first.
 
     ADMIN_NAME=admin ADMIN_PASSWORD='choose a long secret' kit/bin/with-database tmp/main
 

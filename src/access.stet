@@ -50,6 +50,12 @@ pub Stays is row_ids.Table {
 // These can only be read. stays.stet makes every change.
 pub fn stays(_: Registrar) -> sql.Rows<Stays> { Stays.rows().read_only() }
 
+pub type MovePlaces {}
+MovePlaces is tables.Shared { name = "move_place" }
+
+// These can only be read. The database keeps them in step with the stays.
+pub fn move_places(_: Registrar) -> sql.Rows<MovePlaces> { MovePlaces.rows().read_only() }
+
 pub type Corrections {}
 Corrections is tables.Shared { name = "correction" }
 

@@ -101,5 +101,48 @@ pub Migrations is db.Schema {
         create index trip_by_courier on trip (courier_id, id)
         """,
     ),
+    // move_place is an index of moves by the places that they're to and from, which no index on
+    // stay could be. The view says what it holds. When a stay changes, that can change its own rows
+    // and those of the stay that comes next, or used to. So the trigger rewrites those at the
+    // commit.
+    db.step(
+      "create_move_place",
+      """
+        create view current_move_place as
+          select stay.id as stay_id, touched.place_id, stay.arrived_at
+          from stay, lateral (
+            select stay.place_id union (
+              select earlier.place_id from stay earlier
+              where earlier.piece_id = stay.piece_id and earlier.arrived_at < stay.arrived_at
+              order by earlier.arrived_at desc limit 1)) touched;
+
+        create function refresh_move_place() returns trigger language plpgsql as $$
+          declare
+            stale bigint[] := old.id || array(
+              select near.id
+              from (values (old.piece_id, old.arrived_at), (new.piece_id, new.arrived_at))
+                changed (piece_id, arrived_at),
+              lateral (
+                select id from stay
+                where piece_id = changed.piece_id and arrived_at >= changed.arrived_at
+                order by arrived_at limit 2) near);
+          begin
+            delete from move_place where stay_id = any(stale);
+            insert into move_place select * from current_move_place where stay_id = any(stale);
+            return null;
+          end $$;
+
+        create constraint trigger refresh_move_place
+          after insert or delete or update of place_id, arrived_at on stay
+          deferrable initially deferred for each row execute function refresh_move_place();
+
+        create table move_place (
+          stay_id bigint not null, place_id bigint not null, arrived_at timestamptz not null);
+        insert into move_place select * from current_move_place;
+        alter table move_place add primary key (stay_id, place_id);
+        create index move_place_by_time on move_place (place_id, arrived_at, stay_id);
+        analyze move_place
+        """,
+    ),
   ]
 }

@@ -2,6 +2,7 @@
 // clock. The clock starts on 2027-03-01, just after 09:00 UTC.
 import json
 import keys { FakeKeys }
+import sql
 import server/db { Schema }
 import server/scenarios { Reply, TestClient, anonymous, as_user }
 import server/test_db
@@ -13,9 +14,21 @@ pub fn password_of(name: Str) -> Text { "the password of {name}" }
 // The test database accepts any client, so its password is empty.
 pub fn fake_keys() -> FakeKeys { FakeKeys.with_keys([("DATABASE_URL", "".bytes)]) }
 
+const settings: [Str] = ["ADMIN_NAME=admin", "ADMIN_PASSWORD=the password of admin"]
+
 pub fn with_server(scene: fn()) {
-  settings = ["ADMIN_NAME=admin", "ADMIN_PASSWORD=the password of admin"]
   test_db.run(main.main, database.Migrations.steps, settings: settings, scene)
+}
+
+// Starts on a database that has these rows, and only the migrations up to create_trip.
+pub fn with_old_server(rows: Sql, scene: fn()) {
+  test_db.run(
+    main.main,
+    database.Migrations.steps[..15],
+    settings: settings,
+    inserts: [rows],
+    scene,
+  )
 }
 
 pub fn try_log_in(name: Str, password: Str) -> Reply {

@@ -6,9 +6,10 @@ import server/db { Page }
 import server/db_query { column }
 import server/http
 import server/verbs { Verbs }
-import ./access { Registrar, Stays }
+import ./access { Registrar }
 import ./any_case
 import ./fields { Instant, Paging }
+import ./stays { StayView }
 import ./time_filter
 
 pub fn add_routes(edit router: http.Router<Text>) { router.read("GET /moves", search_moves) }
@@ -33,37 +34,40 @@ Move is Json { writes_null = true }
 
 data TimedMove is Row { move: Move, at_micros: Int }
 
-fn by_person(stays: sql.Rows<Stays>, text: Str) -> sql.Rows<Stays> {
+fn by_person(stays: sql.Rows<StayView>, text: Str) -> sql.Rows<StayView> {
   // One character more than a name can have already finds nothing, and a long pattern is slow.
   regex = any_case.regex(text.char_list().first_items(fields.max_name_chars + 1))
   stays.where("moved_by ~ {regex} or recorded_by ~ {regex}")
 }
 
-fn moves_table(registrar: Registrar, search: Search) -> db_query.Table {
-  stays = access.stays(registrar)
+// Returns the stays that began with a move to or from the place, or all of them if none is given.
+fn stays_for(registrar: Registrar, place_id: Int?) -> sql.Rows<StayView> {
+  id = place_id else return "select * from {access.stays(registrar)}"
 
-  // This changes no result. No index serves "from or to", so without it a search for a place that's
-  // seldom used would read every move.
-  var candidates = access.stays(registrar)
-  if search.place_id is some(id) {
-    candidates = candidates.where(
-      "piece_id in (select visit.piece_id from {stays} visit where visit.place_id = {id})"
-    )
-  }
+  // `arrived_at` is the same in both tables. This one's index has a place's moves in order.
+  """
+    select id, piece_id, stay.place_id, move_place.arrived_at, left_at, moved_by, recorded_by, note
+    from {access.move_places(registrar)} move_place
+    join {access.stays(registrar)} stay on stay.id = move_place.stay_id
+    where move_place.place_id = {id}
+    """
+}
 
-  if search.person is some(text) { candidates = by_person(candidates, text) }
-
+fn moves_table(registrar: Registrar, stays: sql.Rows<StayView>) -> db_query.Table {
+  // Postgres runs these subqueries only for the moves on the page, which it wouldn't for a join.
+  every_stay = access.stays(registrar)
   rows: sql.Rows<TimedMove> = """
     select stay.id, stay.piece_id, piece.accession_number, piece.title,
-      previous.place_id as from_place_id, previous.left_at, stay.place_id as to_place_id,
-      stay.arrived_at as at, stay.moved_by, stay.recorded_by, stay.note,
+      (select earlier.place_id from {every_stay} earlier
+        where earlier.piece_id = stay.piece_id and earlier.arrived_at < stay.arrived_at
+        order by earlier.arrived_at desc limit 1) as from_place_id,
+      (select earlier.left_at from {every_stay} earlier
+        where earlier.piece_id = stay.piece_id and earlier.arrived_at < stay.arrived_at
+        order by earlier.arrived_at desc limit 1) as left_at,
+      stay.place_id as to_place_id, stay.arrived_at as at, stay.moved_by, stay.recorded_by, stay.note,
       (extract(epoch from stay.arrived_at) * 1000000)::bigint as at_micros
-    from {candidates} stay
+    from {stays} stay
     join {access.pieces(registrar)} piece on piece.id = stay.piece_id
-    left join lateral (
-      select place_id, left_at from {stays} earlier
-      where earlier.piece_id = stay.piece_id and earlier.arrived_at < stay.arrived_at
-      order by earlier.arrived_at desc limit 1) previous on true
     """
   db_query.table(
     rows,
@@ -97,11 +101,6 @@ data Search is http.Query {
 fn Search.filter(self) -> Filter {
   var terms = List<Filter>()
   if @piece_id is some(id) { terms.push(filters.compare("piece_id", :equal, :int(id))) }
-  if @place_id is some(id) {
-    ends = ["from_place_id", "to_place_id"]
-    terms.push(:any_of(ends.map(end => filters.compare(end, :equal, :int(id)))))
-  }
-
   if @since is some(at) { terms.push(time_filter.compare("at", :at_least, at)) }
   if @before is some(at) { terms.push(time_filter.compare("at", :less, at)) }
 
@@ -109,8 +108,10 @@ fn Search.filter(self) -> Filter {
 }
 
 fn search_moves(registrar: Registrar, search: Search, paging: Paging) -> Page<Move> {
+  var stays = stays_for(registrar, search.place_id)
+  if search.person is some(text) { stays = by_person(stays, text) }
+
   newest_first = filters.parse_sort("-at,-id")
-  query =
-    db_query.build("moves", search.filter(), newest_first, _ => moves_table(registrar, search))
+  query = db_query.build("moves", search.filter(), newest_first, _ => moves_table(registrar, stays))
   query.page<Move>(paging.page())
 }

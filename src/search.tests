@@ -200,3 +200,21 @@ test "moves in the year 0 are found by time, and listed a page at a time" {
     expect g.found("after={g.desk.get("/moves?limit=2").text_at("next")}") == [1]
   })
 }
+
+const old_records: Sql = """
+  insert into place (name, kind) values ('Vault', 'storage'), ('Lab', 'lab');
+  insert into piece (accession_number, title) values ('1921.4', 'Harbor at Dusk');
+  insert into stay (piece_id, place_id, arrived_at, left_at, moved_by, recorded_by, note) values
+    (1, 1, '2020-01-01Z', '2020-03-03 09:00Z', 'admin', 'admin', ''),
+    (1, 2, '2020-03-03 09:30Z', null, 'Émile Roux', 'admin', '')
+  """
+
+test "moves from before there was an index of places are found by place and by person" {
+  scenes.with_old_server(old_records, () => {
+    desk = scenes.log_in("admin")
+    found = ["place_id=1", "place_id=2", "person=%C3%A9mile"].map(
+      query => scenes.listed(desk.get("/moves?{query}"), "id")
+    )
+    expect found == [[2, 1], [2], [2]]
+  })
+}
