@@ -37,6 +37,7 @@
   Accents count, and one that's typed as a separate mark differs from a ready-made letter.
 - A search's order, `since` and `before` go by `at`. `since` includes its instant, and `before`
   doesn't.
+- With a million stays, a search takes under a second.
 - Each stay counts as a move, even one that a correction puts right after another in the same place.
 - A trip is for one piece, one borrower and a span of time. During it, its courier can ask where the
   piece is and record its move to that borrower, and no more. A registrar records its return.

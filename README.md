@@ -100,4 +100,4 @@ A proof can't see what SQL does, and trusts the libraries. So these are only tes
 Postgres checks at every commit that no stays overlap, and that no correction's record is changed or deleted. That covers other programs' writes too. Nothing stops another program from changing a stay without a record.
 
 ### The tests
-They compare every field of two pieces' stays, corrections, rooms and searches with a day-by-day calendar, as three people change them. They ask about each microsecond around a move. They try every route as a courier, and compare what one is sent with and without a secret. They also inject crashes and lost replies, race desks against each other, and race two real servers.
+They compare every field of two pieces' stays, corrections, rooms and searches with a day-by-day calendar, as three people change them. They ask about each microsecond around a move. They try every route as a courier, and compare what one is sent with and without a secret. They also inject crashes and lost replies, race desks against each other, and race two real servers. slow/million_stays.py, which the gate doesn't run, times searches of a million stays.

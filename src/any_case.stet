@@ -1,6 +1,7 @@
 // Patterns that find a text whatever its case. What Postgres itself knows about case depends on the
 // database's locale, and may be just A to Z. So these spell out each letter's forms.
 import unicode
+import server/db
 
 // Every form of each letter that has more than one, such as "éÉ" for é.
 const forms: Map<Char, Text> = {
@@ -28,3 +29,16 @@ pub fn regex(text: [Char]) -> Text {
 }
 
 expect regex("É1 .芳".char_list()) == `[Éé]1\ \.芳`
+
+// Returns a pattern for `like`, which is much quicker, and rules out most of the texts that `regex`
+// would. It's for a text whose A to Z are lowered. A letter with any other form becomes a wildcard.
+pub fn outline(text: [Char]) -> Text {
+  parts = text.map(c => {
+    if forms.get(c) is some(letters) and not letters.is_ascii() { return Text("_") }
+    db.escape_like("{c.lower_ascii()}")
+  })
+
+  "%{parts.join("")}%"
+}
+
+expect outline("ÉMile_芳".char_list()) == `%_mile\_芳%`

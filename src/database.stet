@@ -116,7 +116,8 @@ pub Migrations is db.Schema {
               where earlier.piece_id = stay.piece_id and earlier.arrived_at < stay.arrived_at
               order by earlier.arrived_at desc limit 1)) touched;
 
-        create function refresh_move_place() returns trigger language plpgsql as $$
+        create function refresh_move_place() returns trigger language plpgsql
+          set enable_seqscan = off set plan_cache_mode = force_generic_plan as $$
           declare
             stale bigint[] := old.id || array(
               select near.id
@@ -140,8 +141,7 @@ pub Migrations is db.Schema {
           stay_id bigint not null, place_id bigint not null, arrived_at timestamptz not null);
         insert into move_place select * from current_move_place;
         alter table move_place add primary key (stay_id, place_id);
-        create index move_place_by_time on move_place (place_id, arrived_at, stay_id);
-        analyze move_place
+        create index move_place_by_time on move_place (place_id, arrived_at, stay_id)
         """,
     ),
   ]

@@ -2,17 +2,17 @@
 import filters { Filter }
 import json { Json }
 import sql { Row }
-import server/db { Page }
+import server/db { Page, Tx }
 import server/db_query { column }
 import server/http
 import server/verbs { Verbs }
-import ./access { Registrar }
+import ./access { Registrar, Stays }
 import ./any_case
 import ./fields { Instant, Paging }
 import ./stays { StayView }
 import ./time_filter
 
-pub fn add_routes(edit router: http.Router<Text>) { router.read("GET /moves", search_moves) }
+pub fn add_routes(edit router: http.Router<Text>) { router.query("GET /moves", search_moves) }
 
 // `id` is that of the stay which it began. `from_place_id` and `left_at` are those of the previous
 // stay, even across a gap, and are null for a piece's first.
@@ -34,19 +34,31 @@ Move is Json { writes_null = true }
 
 data TimedMove is Row { move: Move, at_micros: Int }
 
-fn by_person(stays: sql.Rows<StayView>, text: Str) -> sql.Rows<StayView> {
+// Narrows the stays to those that have the text in one of their names.
+fn by_person(stays: sql.Rows<Stays>, text: Str) -> sql.Rows<StayView> {
   // One character more than a name can have already finds nothing, and a long pattern is slow.
-  regex = any_case.regex(text.char_list().first_items(fields.max_name_chars + 1))
-  stays.where("moved_by ~ {regex} or recorded_by ~ {regex}")
+  chars = text.char_list().first_items(fields.max_name_chars + 1)
+  (outline, regex) = (any_case.outline(chars), any_case.regex(chars))
+
+  // Adding nothing to `arrived_at` keeps Postgres from reading them in order of time. For someone
+  // who left long ago, that takes several times as long as reading the whole table and sorting.
+  """
+    select id, piece_id, place_id, arrived_at + interval '0' as arrived_at, left_at,
+      moved_by, recorded_by, note
+    from {stays} stay
+    where ((lower(moved_by collate "C") like {outline} and moved_by ~ {regex})
+      or (lower(recorded_by collate "C") like {outline} and recorded_by ~ {regex}))
+    """
 }
 
 // Returns the stays that began with a move to or from the place, or all of them if none is given.
 fn stays_for(registrar: Registrar, place_id: Int?) -> sql.Rows<StayView> {
   id = place_id else return "select * from {access.stays(registrar)}"
 
-  // `arrived_at` is the same in both tables. This one's index has a place's moves in order.
+  // The id and the time come from move_place, so that its index can find where a page begins.
   """
-    select id, piece_id, stay.place_id, move_place.arrived_at, left_at, moved_by, recorded_by, note
+    select stay_id as id, piece_id, stay.place_id, move_place.arrived_at, left_at,
+      moved_by, recorded_by, note
     from {access.move_places(registrar)} move_place
     join {access.stays(registrar)} stay on stay.id = move_place.stay_id
     where move_place.place_id = {id}
@@ -102,16 +114,45 @@ fn Search.filter(self) -> Filter {
   var terms = List<Filter>()
   if @piece_id is some(id) { terms.push(filters.compare("piece_id", :equal, :int(id))) }
   if @since is some(at) { terms.push(time_filter.compare("at", :at_least, at)) }
-  if @before is some(at) { terms.push(time_filter.compare("at", :less, at)) }
+  if @before is some(at) {
+    terms.push(time_filter.compare("at", :less, at))
+
+    // This changes no result, but lets a time in the year 0 use an index.
+    terms.push(time_filter.compare("at", :less, max(at, time_filter.start_of_year_one)))
+  }
 
   :all_of(terms)
 }
 
-fn search_moves(registrar: Registrar, search: Search, paging: Paging) -> Page<Move> {
-  var stays = stays_for(registrar, search.place_id)
-  if search.person is some(text) { stays = by_person(stays, text) }
-
+fn Search.among(self, registrar: Registrar, stays: sql.Rows<StayView>) -> db_query.Query {
   newest_first = filters.parse_sort("-at,-id")
-  query = db_query.build("moves", search.filter(), newest_first, _ => moves_table(registrar, stays))
-  query.page<Move>(paging.page())
+  db_query.build("moves", @filter(), newest_first, _ => moves_table(registrar, stays))
+}
+
+const first_look_moves = 5_000
+
+data Listed is Row { id: Int }
+
+fn search_moves(registrar: Registrar, edit tx: Tx, search: Search, paging: Paging) -> Page<Move> {
+  wanted = paging.page()
+  by_anyone = search.among(registrar, stays_for(registrar, search.place_id))
+  person = search.person else return by_anyone.page_in<Move>(edit tx, wanted)
+
+  // No index finds part of a name. A busy person's page is among the next few thousand moves, so
+  // look there before reading them all.
+  first_look = db.PageRequest { after: wanted.after, limit: first_look_moves }
+  nearest = by_anyone.page_in<Listed>(edit tx, first_look)
+  near = access.stays(registrar).where("id = any({nearest.items.map(each => each.id)})")
+  found = search.among(registrar, by_person(near, person)).page_in<Move>(edit tx, wanted)
+  if found.next is not none or nearest.next is none { return found }
+
+  // With `stays_for`, Postgres could sort all of a place's moves, and then read each one's names.
+  var stays = access.stays(registrar)
+  if search.place_id is some(id) {
+    stays = stays.where(
+      "id in (select visit.stay_id from {access.move_places(registrar)} visit where visit.place_id = {id})"
+    )
+  }
+
+  search.among(registrar, by_person(stays, person)).page_in<Move>(edit tx, wanted)
 }

@@ -218,3 +218,45 @@ test "moves from before there was an index of places are found by place and by p
     expect found == [[2, 1], [2], [2]]
   })
 }
+
+// Moves 1 to 9,000 are an hour apart, and go to each room in turn. A search by person looks first
+// at those from 4,001 on, or for the vault, at its own from 1,501 on.
+const many_records: Sql = """
+  insert into place (name, kind) values ('Vault', 'storage'), ('Lab', 'lab'), ('Hall', 'gallery');
+  insert into piece (accession_number, title) values ('1921.4', 'Harbor at Dusk');
+  insert into stay (piece_id, place_id, arrived_at, left_at, moved_by, recorded_by, note)
+  select 1, 1 + n % 3, at, at + interval '1 hour',
+    case when n in (1, 2, 3, 3999, 4000, 4001, 4002, 9000) then 'Émile Roux' else 'Bo' end, 'admin', ''
+  from generate_series(1, 9000) n, lateral (select timestamptz '2020-01-01Z' + n * interval '1 hour' as at) time
+  order by n
+  """
+
+test "a search by person finds each move once, however many others come between" {
+  set_time_limit(5m)
+  cases: List<(Str, List<Int>)> = [
+    ("person=roux", [9_000, 4_002, 4_001, 4_000, 3_999, 3, 2, 1]),
+    ("person=roux&place_id=1", [9_000, 4_002, 4_000, 3_999, 3]),
+    (
+      "person=roux&since={day(1) + 2h}&before={day(1) + 9_000h}",
+      [4_002, 4_001, 4_000, 3_999, 3, 2],
+    ),
+  ]
+  scenes.with_old_server(many_records, () => {
+    desk = scenes.log_in("admin")
+    for (query, expected) in cases {
+      for limit in [1, 2, 3, 200] {
+        var found = List<Int>(), after = ""
+        loop {
+          page = desk.get("/moves?{query}&limit={limit}&after={after}")
+          found += scenes.listed(page, "id")
+          if not page.contains(`"next"`) { break }
+
+          expect page.int_at("items.size") == limit
+          after = page.text_at("next")
+        }
+
+        expect found == expected
+      }
+    }
+  })
+}
