@@ -17,3 +17,12 @@ test "a piece is found by its id or its accession number, which is its own" {
     expect admin.get("/pieces/{id + 1}").status() == 404
   })
 }
+
+test "a stray space doesn't make a second piece" {
+  with_server(() => {
+    admin = log_in("admin")
+    _ = scenes.add_piece(admin, "1921.4")
+    twin = admin.post("/pieces", `{"accession_number":"1921.4 ","title":"Harbor at Dusk"}`)
+    expect twin.status() == 400 and twin.text_at("field") == "accession_number"
+  })
+}

@@ -25,3 +25,13 @@ test "places are listed a page at a time" {
     expect admin.get("/places?after={first.text_at("next")}").text_at("items.0.name") == "North"
   })
 }
+
+test "a stray space doesn't make a second place" {
+  with_server(() => {
+    admin = log_in("admin")
+    _ = scenes.add_place(admin, "Vault")
+    twin = admin.post("/places", `{"name":"\u00a0Vault","kind":"storage"}`)
+    expect twin.status() == 400 and twin.text_at("field") == "name"
+    expect admin.post("/places", `{"name":"East Hall","kind":"gallery"}`).status() == 201
+  })
+}
