@@ -1,0 +1,48 @@
+import json
+import keys { KeyChecks }
+import sql
+import server/scenarios
+import ./scenes { day, log_in, move, with_server }
+
+with scenarios
+with Keys, KeyChecks = scenes.fake_keys()
+
+// Unicode's White_Space characters.
+const white_space = "\t\n\u{b}\u{c}\r \u{85}\u{a0}\u{1680}\u{2000}\u{2001}\u{2002}\u{2003}\u{2004}"
+  + "\u{2005}\u{2006}\u{2007}\u{2008}\u{2009}\u{200a}\u{2028}\u{2029}\u{202f}\u{205f}\u{3000}"
+
+test "a name that has to be unique may have any white space inside it, and none at an end" {
+  (path, field, other, value) =
+    each(("/pieces", "accession_number", "title", " Study "), ("/places", "name", "kind", "lab"))
+  with_server(() => {
+    admin = log_in("admin")
+    for space in white_space.chars {
+      for name in ["{space}A1", "A1{space}", "{space}A1{space}", "{space}"] {
+        reply = admin.post(path, json.object().put(field, name).put(other, value).finish())
+        expect reply.status() == 400 and reply.text_at("field") == field
+      }
+
+      inside = json.object().put(field, "A{space}1").put(other, value).finish()
+      expect admin.post(path, inside).text_at(field) == "A{space}1"
+    }
+
+    expect admin.get(path).int_at("items.size") == 25
+  })
+}
+
+const spaced_names: Sql = """
+  insert into place (name, kind) values (' Harbor Museum', 'loan');
+  insert into piece (accession_number, title) values ('1921.4', 'Study'), ('1921.4 ', 'Study')
+  """
+
+test "a stored name with a space at an end works as any other" {
+  scenes.with_old_server(spaced_names, () => {
+    desk = log_in("admin")
+    expect scenes.listed(desk.get("/pieces?accession_number=1921.4%20"), "id") == [2]
+    expect move(desk, 2, 1, day(1)).status() == 201
+    expect desk.get("/pieces/2/location").text_at("place.name") == " Harbor Museum"
+    for path in ["/places/1/contents", "/moves"] {
+      expect desk.get(path).text_at("items.0.accession_number") == "1921.4 "
+    }
+  })
+}
