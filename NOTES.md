@@ -5,8 +5,6 @@
   access. The alternative is to let admins manage each other, or to add a role above them.
 - **Should a blank filter be refused?** It isn't. `/moves?place_id=` is read as no filter, as a blank
   `after` is read as the first page, so it lists every move. Only a blank `at` is refused.
-- **Should a stray space be refused?** `1921.4` with a space after it is another piece, so one work
-  can have two histories, in two places.
 
 ## Rules that must always hold
 1. No piece is ever in two places at once.
@@ -53,6 +51,9 @@
   over 1 MiB, its stay has been removed, or its courier has lost the trip.
 - Pieces, places and accounts are never renamed, merged or deleted. Accession numbers and places'
   names are unique, and are compared exactly.
+- A new accession number or place name can't begin or end with Unicode's white space, which doesn't
+  include a zero-width space. One that's already stored may, and then doesn't stop its trimmed twin
+  from being added.
 - People manage only accounts of a lower role. Another admin is added by starting the server with a
   new `ADMIN_NAME` and `ADMIN_PASSWORD`.
 - A code works once, within seven days. No mail is sent, so whoever adds or resets an account sees

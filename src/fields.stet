@@ -9,6 +9,9 @@ pub type Name = Text
   where it.char_count() <= max_name_chars, "can't be over 500 characters",
     not unicode.trim(it).is_empty(), "can't be blank"
 
+// These are compared exactly, so a stray space would make a twin that looks the same.
+pub type UniqueName = Name where unicode.trim(it) == it, "can't begin or end with white space"
+
 pub type Note = Text where it.char_count() <= 4_000, "can't be over 4,000 characters"
 
 // A time that RFC 3339 can write in UTC. A Moment can be much earlier than Postgres allows.

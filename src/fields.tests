@@ -46,3 +46,13 @@ test "a stored name with a space at an end works as any other" {
     }
   })
 }
+
+test "a name that has to be unique has up to 500 characters, like any other" {
+  with_server(() => {
+    admin = log_in("admin")
+    for (size, status) in [(500, 201), (501, 400)] {
+      body = json.object().put("name", "é".repeat(size)).put("kind", "lab").finish()
+      expect admin.post("/places", body).status() == status
+    }
+  })
+}

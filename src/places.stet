@@ -7,7 +7,7 @@ import server/http { Created }
 import server/row_ids { Id }
 import server/verbs { Verbs }
 import ./access { Places, Registrar }
-import ./fields { Name, Paging }
+import ./fields { Paging, UniqueName }
 
 pub fn add_routes(edit router: http.Router<Text>) {
   router.change("POST /places", add_place)
@@ -19,7 +19,7 @@ pub Kind is Json, Row
 
 pub data Place is Json, Row { id: Id<Places>, name: Text, kind: Kind }
 
-data NewPlace is Json { name: Name, kind: Kind }
+data NewPlace is Json { name: UniqueName, kind: Kind }
 
 fn add_place(registrar: Registrar, edit tx: Tx, new: NewPlace) -> Created<Place> {
   added = tx.execute_one<Place>("""
