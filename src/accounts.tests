@@ -148,3 +148,43 @@ test "a password is changed by its owner, or reset with a new code" {
     expect try_log_in("rita", "her third one").text_at("role") == "registrar"
   })
 }
+
+// ## Admins
+
+data Person { id: Text, name: Text, client: scenarios.TestClient }
+
+fn person_named(name: Str) -> Person {
+  reply = try_log_in(name, scenes.password_of(name))
+  Person { id: reply.text_at("id"), name, client: scenarios.as_user(name).with_login(reply) }
+}
+
+// Returns the first admin, and then these.
+fn add_admins(names: [Str]) -> List<Person> {
+  for name in names {
+    start(["ADMIN_NAME={name}", "ADMIN_PASSWORD={scenes.password_of(name)}"])
+  }
+
+  [person_named("admin")] + names.map(name => person_named(name))
+}
+
+fn Person.try_to(self, action: Str, target: Person) -> Int {
+  @client.post("/accounts/{target.id}/{action}", "").status()
+}
+
+test "an admin shuts out another who has left, and can let them back in" {
+  with_server(() => {
+    [admin, second] = add_admins(["second"]) else panic("there are two")
+    _ = add_person(admin.client, "rita", "registrar")
+    expect admin.try_to("disable", admin) == 403 and admin.try_to("reset", second) == 403
+    expect person_named("rita").try_to("disable", second) == 403
+
+    expect admin.try_to("disable", second) == 204
+    expect second.client.get("/places").status() == 401
+    start(["ADMIN_NAME=second", "ADMIN_PASSWORD={scenes.password_of("second")}"])
+    expect try_log_in("second", scenes.password_of("second")).status() == 403
+
+    expect admin.try_to("enable", second) == 204
+    expect second.client.get("/places").status() == 401
+    expect log_in("second").get("/places").status() == 200
+  })
+}
