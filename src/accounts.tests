@@ -1,5 +1,7 @@
 import keys { KeyChecks }
+import tasks
 import server/scenarios { anonymous, kill, move_clock, start, wait }
+import server/test_db
 import ./scenes { add_person, log_in, try_add_account, try_join, try_log_in, with_server }
 
 with scenarios
@@ -186,5 +188,59 @@ test "an admin shuts out another who has left, and can let them back in" {
     expect admin.try_to("enable", second) == 204
     expect second.client.get("/places").status() == 401
     expect log_in("second").get("/places").status() == 200
+  })
+}
+
+test "each role may manage just the accounts that it should" {
+  (by, of) = (each(0..3), each(0..3))
+  with_server(() => {
+    admins = add_admins(["second"])
+    for (name, role) in [
+      ("cleo", "courier"),
+      ("carl", "courier"),
+      ("rita", "registrar"),
+      ("rolf", "registrar"),
+    ] {
+      _ = add_person(admins[0].client, name, role)
+    }
+
+    // Each list is in order of rank.
+    caller = person_named(["cleo", "rita", "admin"][by])
+    target = person_named(["carl", "rolf", "second"][of])
+    for action in ["disable", "enable", "reset"] { expect caller.try_to(action, caller) == 403 }
+
+    may_shut_out = by > of or by == 2
+    expect caller.try_to("disable", target) == if may_shut_out { 204 } else { 403 }
+    expect target.client.get("/trips").status() == if may_shut_out { 401 } else { 200 }
+    expect caller.try_to("enable", target) == if may_shut_out { 204 } else { 403 }
+    expect caller.try_to("reset", target) == if by > of { 200 } else { 403 }
+  })
+}
+
+fn enabled_admins() -> Int {
+  test_db.rows("select id from st_member where role = 2 and not disabled").size
+}
+
+test "of two admins who disable each other at once, one succeeds" {
+  with_server(() => {
+    admins = add_admins(["second"])
+    statuses = simulate(only: [], () => {
+      tasks.map_index(2, i => admins[i].try_to("disable", admins[1 - i]))
+    })
+
+    expect statuses.sorted() == [204, 401] and enabled_admins() == 1
+    expect admins.map(admin => admin.client.get("/places").status())
+      == statuses.map(status => if status == 204 { 200 } else { 401 })
+  })
+}
+
+test "an admin remains when three each disable the next at once" {
+  with_server(() => {
+    admins = add_admins(["second", "third"])
+    statuses = simulate(only: [], () => {
+      tasks.map_index(3, i => admins[i].try_to("disable", admins[(i + 1) % 3]))
+    })
+
+    expect statuses.sorted() == [204, 204, 401] and enabled_admins() == 1
   })
 }

@@ -1,6 +1,7 @@
 #!/usr/bin/env python3
-# Runs two copies of the built server on one database. They race to change the same pieces, are
-# killed, and are sent the largest corrections that fit in a request, which are then read back.
+# Runs two copies of the built server on one database. They race to disable admins and to change the
+# same pieces, are killed, and are sent the largest corrections that fit in a request, which are then
+# read back.
 import http.client
 import json
 import os
@@ -18,8 +19,8 @@ servers = []
 token = None
 
 
-def start(port):
-    settings = {"PORT": str(port), "ADMIN_NAME": "admin", "ADMIN_PASSWORD": PASSWORD}
+def start(port, admin="admin"):
+    settings = {"PORT": str(port), "ADMIN_NAME": admin, "ADMIN_PASSWORD": PASSWORD}
     with open(f"{port}.log", "a") as log:
         server = subprocess.Popen([os.environ["PROGRAM"]], env={**os.environ, **settings}, stderr=log)
     servers.append(server)
@@ -42,15 +43,15 @@ def encode(body):
     return json.dumps(body, separators=(",", ":"))
 
 
-def call(path, body=None, copy=0):
+def call(path, body=None, copy=0, by=None):
     """Sends a POST if there's a body, and otherwise a GET. Returns the status and the JSON."""
     headers = {"Content-Type": "application/json"}
-    if token:
-        headers["Authorization"] = f"Bearer {token}"
+    if by or token:
+        headers["Authorization"] = f"Bearer {by or token}"
     connection = http.client.HTTPConnection("127.0.0.1", PORTS[copy], timeout=60)
-    connection.request("POST" if body else "GET", path, body and encode(body), headers)
+    connection.request("GET" if body is None else "POST", path, body and encode(body), headers)
     response = connection.getresponse()
-    reply = json.loads(response.read())
+    reply = json.loads(response.read() or "null")
     connection.close()
     return response.status, reply
 
@@ -106,6 +107,25 @@ def race(rooms):
     return histories
 
 
+def feud():
+    """Two admins disable each other at once, each through their own server."""
+    def log_in(name):
+        return must("/login", {"name": name, "password": PASSWORD})
+
+    admins = [log_in("admin"), log_in("second")]
+
+    def disable(n):
+        return call(f"/accounts/{admins[1 - n]['id']}/disable", "", copy=n, by=admins[n]["token"])[0]
+
+    with ThreadPoolExecutor(2) as desks:
+        for _ in range(20):
+            statuses = list(desks.map(disable, range(2)))
+            assert sorted(statuses) == [204, 401], statuses
+            winner, loser = admins[statuses.index(204)], admins[statuses.index(401)]
+            assert call(f"/accounts/{loser['id']}/enable", "", by=winner["token"])[0] == 204
+            loser.update(log_in(loser["name"]))
+
+
 def long_history(rooms):
     """Gives one piece about 10,000 stays, which is a move a day for 27 years."""
     piece, count = add_piece("restless"), 0
@@ -144,8 +164,9 @@ def large_records(rooms):
 
 
 try:
-    for port in PORTS:
-        start(port)
+    start(PORTS[0])
+    start(PORTS[1], admin="second")
+    feud()
     token = must("/login", {"name": "admin", "password": PASSWORD})["token"]
     rooms = [must("/places", {"name": f"Room {n}", "kind": "gallery"})["id"] for n in range(3)]
     histories = race(rooms)
