@@ -1,8 +1,6 @@
 # Notes
 
 ## Open questions
-- **Who can shut out an admin?** Nobody can disable or reset one, so an admin who leaves keeps their
-  access. The alternative is to let admins manage each other, or to add a role above them.
 - **Should a blank filter be refused?** It isn't. `/moves?place_id=` is read as no filter, as a blank
   `after` is read as the first page, so it lists every move. Only a blank `at` is refused.
 
@@ -18,6 +16,7 @@
 7. Once a piece has left the borrower, that trip's courier can neither see it nor move it, even by
    an arrival sent at the same moment as the return.
 8. No request is carried out with a field of its query ignored. The health check is the exception.
+9. There's always an admin who isn't disabled, once the first has been added.
 
 ## Other rules
 - A move or a correction can't have a time in the future, by the server's clock.
@@ -54,8 +53,10 @@
 - A new accession number or place name can't begin or end with Unicode's white space, which doesn't
   include a zero-width space. One that's already stored may, and then doesn't stop its trimmed twin
   from being added.
-- People manage only accounts of a lower role. Another admin is added by starting the server with a
-  new `ADMIN_NAME` and `ADMIN_PASSWORD`.
+- People manage only accounts of a lower role, except that an admin may disable and enable another
+  admin. If two disable each other at once, one succeeds and the other gets 401.
+- Another admin is added by starting the server with a new `ADMIN_NAME` and `ADMIN_PASSWORD`.
+  Starting it with a disabled admin's name doesn't enable them.
 - A code works once, within seven days. No mail is sent, so whoever adds or resets an account sees
   its code, and could use it to sign in as that person.
 - Disabling someone doesn't end the codes that they gave out, so reset those accounts too.

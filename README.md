@@ -43,7 +43,7 @@ Each move begins a *stay*, which runs from `arrived_at` up to, but not including
 | `POST /trips` | `courier_id`, `piece_id`, `place_id`, `starts_at`, `ends_at` | Sends a courier with a piece to a borrower |
 | `GET /trips`, `DELETE /trips/:id` | | Lists or cancels trips |
 | `POST /accounts` | `name`, `role` | Adds a `courier`, or for an admin, a `registrar`. Returns a `code` to hand over |
-| `GET /accounts`, `POST /accounts/:id/disable`, `/enable`, `/reset` | | A reset returns a new `code` |
+| `GET /accounts`, `POST /accounts/:id/disable`, `/enable`, `/reset` | | For accounts of a lower role. An admin can also disable and enable another admin. A reset returns a new `code` |
 
 In a correction, `add` lists stays, each with `place_id`, `arrived_at`, `left_at?`, `moved_by?` and `note?`. `amend` lists a stay's `id` with any of those fields, and `remove` lists ids.
 
@@ -93,7 +93,8 @@ A proof can't see what SQL does, and trusts the libraries. So these are only tes
 - Refusing a query's unknown fields (rule 8).
 - Locking and loading a history, passing it to the proved code untouched, saving what that leaves, saving a correction's record in the same transaction, and rolling both back after a refusal or a failure.
 - The SQL that the condition on an instant becomes, and the rest of each query: choosing the piece or the room, and what the reply shows. Searches and lists aren't proved at all.
-- Signing in, roles, accounts, and whether a courier is on a trip, including that it's over once the piece has left the borrower (rule 7).
+- Signing in, roles and accounts, including that an admin always remains (rule 9).
+- Whether a courier is on a trip, including that it's over once the piece has left the borrower (rule 7).
 - That nothing else in a reply tells a courier where another piece is, or where theirs was before. They can tell roughly how many stays and trips there are, since ids are counted across all pieces.
 
 ### Checked as it runs

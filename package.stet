@@ -11,3 +11,6 @@ limits src/main.stet
 
   // A correction is made only by the module that keeps a record of it.
   only src/corrections may use src/stays.correct
+
+  // The library's own rule doesn't let an admin disable another.
+  only src/accounts may use members.allowed_by_app

@@ -12,7 +12,7 @@ import server/tables
 import server/verbs
 
 // In order of rank, since the library knows a role by its number. An admin is a registrar who can
-// also manage other registrars' accounts.
+// also manage other registrars' accounts, and disable or enable other admins.
 pub type Role = courier | registrar | admin
 pub Role is Json
 

@@ -110,11 +110,21 @@ fn list_accounts(_: Registrar, paging: Paging) -> Accounts {
   Accounts { items: page.items.map(member => account_of(member)), next: page.next }
 }
 
+// An admin may disable or enable anyone else, and a registrar only a courier.
+//
+// So whoever disables an admin is another who remains. The library checks the caller's session
+// again in the change's transaction, so of two who disable each other at once, the later one
+// gets 401.
+fn permission_over(registrar: Registrar, id: Str) -> members.Permission {
+  if registrar.role == Int(Role.admin) and id != registrar.id { return members.allowed_by_app() }
+  members.as_staff(registrar)
+}
+
 // An account is disabled and never removed, so that its name in the records stays its own.
 fn disable(registrar: Registrar, edit tx: Tx, id: Str) {
-  members.disable(edit tx, id, members.as_staff(registrar), accounts)
+  members.disable(edit tx, id, permission_over(registrar, id), accounts)
 }
 
 fn enable(registrar: Registrar, edit tx: Tx, id: Str) {
-  members.enable(edit tx, id, members.as_staff(registrar), accounts)
+  members.enable(edit tx, id, permission_over(registrar, id), accounts)
 }
