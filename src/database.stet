@@ -102,31 +102,30 @@ pub Migrations is db.Schema {
         """,
     ),
     // move_place is an index of moves by the places that they're to and from, which no index on
-    // stay could be. The view says what it holds. When a stay changes, that can change its own rows
-    // and those of the stay that comes next, or used to. So the trigger rewrites those at the
-    // commit.
+    // stay could be. The view says what it holds. When a stay changes, the trigger rewrites its
+    // rows, and those of the stays that came next before and after the change. It plans its
+    // statements once, perhaps while the tables are empty, so it insists on indexes.
     db.step(
       "create_move_place",
       """
         create view current_move_place as
-          select stay.id as stay_id, touched.place_id, stay.arrived_at
-          from stay, lateral (
-            select stay.place_id union (
-              select earlier.place_id from stay earlier
-              where earlier.piece_id = stay.piece_id and earlier.arrived_at < stay.arrived_at
-              order by earlier.arrived_at desc limit 1)) touched;
+          select stay.id as stay_id, touched.place_id, stay.arrived_at, previous.id as previous_id
+          from stay
+          left join lateral (
+            select id, place_id from stay earlier
+            where earlier.piece_id = stay.piece_id and earlier.arrived_at < stay.arrived_at
+            order by earlier.arrived_at desc limit 1) previous on true
+          join lateral (select stay.place_id union select previous.place_id) touched
+            on touched.place_id is not null;
 
         create function refresh_move_place() returns trigger language plpgsql
           set enable_seqscan = off set plan_cache_mode = force_generic_plan as $$
           declare
-            stale bigint[] := old.id || array(
-              select near.id
-              from (values (old.piece_id, old.arrived_at), (new.piece_id, new.arrived_at))
-                changed (piece_id, arrived_at),
-              lateral (
-                select id from stay
-                where piece_id = changed.piece_id and arrived_at >= changed.arrived_at
-                order by arrived_at limit 2) near);
+            stale bigint[] := old.id
+              || array(select stay_id from move_place where previous_id = old.id)
+              || array(
+                select id from stay where piece_id = new.piece_id and arrived_at >= new.arrived_at
+                order by arrived_at limit 2);
           begin
             delete from move_place where stay_id = any(stale);
             insert into move_place select * from current_move_place where stay_id = any(stale);
@@ -138,10 +137,14 @@ pub Migrations is db.Schema {
           deferrable initially deferred for each row execute function refresh_move_place();
 
         create table move_place (
-          stay_id bigint not null, place_id bigint not null, arrived_at timestamptz not null);
+          stay_id bigint not null,
+          place_id bigint not null,
+          arrived_at timestamptz not null,
+          previous_id bigint);
         insert into move_place select * from current_move_place;
         alter table move_place add primary key (stay_id, place_id);
-        create index move_place_by_time on move_place (place_id, arrived_at, stay_id)
+        create index move_place_by_time on move_place (place_id, arrived_at, stay_id);
+        create index move_place_by_previous on move_place (previous_id)
         """,
     ),
   ]

@@ -3,6 +3,7 @@
 import json { Json }
 import keys { KeyChecks }
 import server/scenarios { TestClient }
+import server/test_db
 import ./scenes { day, with_gallery }
 
 with scenarios
@@ -294,6 +295,8 @@ fn World.expect_same_as(self, model: Model) {
   }
 
   for n in -1..=6 { @expect_same_on(model, day(n)) }
+  expect test_db.rows("select * from move_place order by stay_id, place_id")
+    == test_db.rows("select * from current_move_place order by stay_id, place_id")
 
   seen = @courier.get("/trips/{@trip}/location")
   if @is_trip_over(model) {

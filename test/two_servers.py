@@ -62,11 +62,11 @@ def must(path, body=None):
     return reply
 
 
-def every_item(path):
-    page = must(path)
+def every_item(path, query=""):
+    page = must(f"{path}?{query}")
     items = page["items"]
     while page.get("next"):
-        page = must(f"{path}?after={page['next']}")
+        page = must(f"{path}?{query}&after={page['next']}")
         items += page["items"]
     return items
 
@@ -104,6 +104,16 @@ def race(rooms):
     for stays in histories.values():
         for earlier, later in zip(stays, stays[1:]):
             assert earlier["left_at"] and earlier["left_at"] <= later["arrived_at"], (earlier, later)
+
+    for room in rooms:
+        expected = [
+            stay["id"]
+            for stays in histories.values()
+            for previous, stay in zip([{}] + stays, stays)
+            if room in (previous.get("place_id"), stay["place_id"])
+        ]
+        found = [move["id"] for move in every_item("/moves", f"place_id={room}")]
+        assert sorted(found) == sorted(expected), room
     return histories
 
 
