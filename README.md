@@ -85,14 +85,14 @@ Of requests:
 - Every route is declared for registrars alone, apart from signing in and out, joining, changing a password, the health check and the three for couriers. Only signing in, joining and the health check are open to strangers (rule 6).
 - An arrival moves only the trip's piece, to its borrower, and isn't dated before the trip (rule 6).
 
-The compiler also checks that only moves, arrivals and corrections reach the code that changes a history, and that no function writes to the database unless src/main.stet lists it. The libraries' own writes, such as to accounts, aren't counted.
+The compiler also checks that only moves, arrivals and corrections reach the code that changes a history, and that no function writes to the database unless src/main.stet lists it. The libraries' own writes, such as to accounts, aren't counted, nor is the trigger that indexes moves by place.
 
 ### Where the proofs stop
 A proof can't see what SQL does, and trusts the libraries. So these are only tested:
 - Reading a request's JSON, looking up the caller's name, taking a missing `at` as now, choosing unused ids, and the checks that come before a change, such as that no time is in the future and no stay is named twice.
 - Refusing a query's unknown fields (rule 8).
 - Locking and loading a history, passing it to the proved code untouched, saving what that leaves, saving a correction's record in the same transaction, and rolling both back after a refusal or a failure.
-- The SQL that the condition on an instant becomes, and the rest of each query: choosing the piece or the room, and what the reply shows. Searches and lists aren't proved at all.
+- The SQL that the condition on an instant becomes, and the rest of each query: choosing the piece or the room, and what the reply shows. Searches, their index of places, and lists aren't proved at all.
 - Signing in, roles and accounts, including that an admin always remains (rule 9).
 - Whether a courier is on a trip, including that it's over once the piece has left the borrower (rule 7).
 - That nothing else in a reply tells a courier where another piece is, or where theirs was before. They can tell roughly how many stays and trips there are, since ids are counted across all pieces.
@@ -101,4 +101,4 @@ A proof can't see what SQL does, and trusts the libraries. So these are only tes
 Postgres checks at every commit that no stays overlap, and that no correction's record is changed or deleted. That covers other programs' writes too. Nothing stops another program from changing a stay without a record.
 
 ### The tests
-They compare every field of two pieces' stays, corrections, rooms and searches with a day-by-day calendar, as three people change them. They ask about each microsecond around a move. They try every route as a courier, and compare what one is sent with and without a secret. They also inject crashes and lost replies, race desks against each other, and race two real servers. slow/million_stays.py, which the gate doesn't run, times searches of a million stays.
+They compare every field of two pieces' stays, corrections, rooms and searches with a day-by-day calendar, as three people change them. They ask about each microsecond around a move. They try every route as a courier, and compare what one is sent with and without a secret. They check a courier's access in every history of four days, send every route every query field, and search for every cased letter. They also inject crashes and lost replies, race desks, couriers and admins against each other, and race two real servers. slow/million_stays.py, which the gate doesn't run, times searches of a million stays.
