@@ -2,7 +2,8 @@
 
 ## Open questions
 - **Should a blank filter be refused?** It isn't. `/moves?place_id=` is read as no filter, as a blank
-  `after` is read as the first page, so it lists every move. Only a blank `at` is refused.
+  `after` is read as the first page, so it lists every move. Only a blank `at` is refused. Rule 8
+  is taken to allow this, since the route does take the field.
 
 ## Rules that must always hold
 1. No piece is ever in two places at once.

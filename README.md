@@ -43,7 +43,7 @@ Each move begins a *stay*, which runs from `arrived_at` up to, but not including
 | `POST /trips` | `courier_id`, `piece_id`, `place_id`, `starts_at`, `ends_at` | Sends a courier with a piece to a borrower |
 | `GET /trips`, `DELETE /trips/:id` | | Lists or cancels trips |
 | `POST /accounts` | `name`, `role` | Adds a `courier`, or for an admin, a `registrar`. Returns a `code` to hand over |
-| `GET /accounts`, `POST /accounts/:id/disable`, `/enable`, `/reset` | | For accounts of a lower role. An admin can also disable and enable another admin. A reset returns a new `code` |
+| `GET /accounts`, `POST /accounts/:id/disable`, `/enable`, `/reset` | | People manage accounts of a lower role, and an admin can also disable and enable another admin. A reset returns a new `code` |
 
 In a correction, `add` lists stays, each with `place_id`, `arrived_at`, `left_at?`, `moved_by?` and `note?`. `amend` lists a stay's `id` with any of those fields, and `remove` lists ids.
 
