@@ -136,6 +136,23 @@ def feud():
             loser.update(log_in(loser["name"]))
 
 
+def returns(vault):
+    """A courier keeps sending an arrival to one server, while the other records the return."""
+    courier = must("/accounts")["items"][0]["id"]
+    borrower = must("/places", {"name": "Harbor Museum", "kind": "loan"})["id"]
+    trip = {"courier_id": courier, "place_id": borrower, "starts_at": hour(0), "ends_at": hour(10**6)}
+    with ThreadPoolExecutor(4) as phones:
+        for n in range(30):
+            piece = add_piece(f"lent {n}")
+            arrival = f"/trips/{must('/trips', {**trip, 'piece_id': piece})['id']}/arrival"
+            must(arrival, {"at": hour(1)})
+            replies = phones.map(lambda _: call(arrival, {"at": hour(3)}, copy=1), range(8))
+            must(f"/pieces/{piece}/moves", {"place_id": vault, "at": hour(2)})
+            for status, reply in replies:
+                assert status == 404 or reply.get("code") == "already_there", (status, reply)
+            assert must(f"/pieces/{piece}/location")["place"]["id"] == vault
+
+
 def long_history(rooms):
     """Gives one piece about 10,000 stays, which is a move a day for 27 years."""
     piece, count = add_piece("restless"), 0
@@ -180,6 +197,7 @@ try:
     token = must("/login", {"name": "admin", "password": PASSWORD})["token"]
     rooms = [must("/places", {"name": f"Room {n}", "kind": "gallery"})["id"] for n in range(3)]
     histories = race(rooms)
+    returns(rooms[0])
 
     # The session and the histories outlast both servers.
     kill_all()
