@@ -1,9 +1,7 @@
 # Notes
 
 ## Open questions
-- **Should a blank filter be refused?** It isn't. `/moves?place_id=` is read as no filter, as a blank
-  `after` is read as the first page, so it lists every move. Only a blank `at` is refused. Rule 8
-  is taken to allow this, since the route does take the field.
+None.
 
 ## Rules that must always hold
 1. No piece is ever in two places at once.
@@ -18,11 +16,21 @@
    an arrival sent at the same moment as the return.
 8. No request is carried out with a field of its query ignored. The health check is the exception.
 9. There's always an admin who isn't disabled, once the first has been added.
+10. A form never removes a recorded move, or changes its time, place, names or note. It changes where
+    a piece was only during its new stay in the form's place.
+11. A form is entered for all of its pieces or for none, even if the server stops partway.
 
 ## Other rules
-- A move or a correction can't have a time in the future, by the server's clock.
-- A move that's dated before the piece's last one is refused, and a registrar enters it as a
-  correction that says what happens to the stays around it.
+- A move, a correction or a form can't have a time in the future, by the server's clock.
+- A move that's dated before the piece's last one is refused. A registrar enters it as a form, or as
+  a correction that says what happens to the stays around it.
+- A form never joins stays, even two that then meet in one place, since another form may belong
+  between them.
+- A form's 400s come before its 409, in this order: its accession numbers, a place that doesn't
+  exist, a time in the future, and an `until` that isn't after `at`.
+- Forms and other changes that are sent at once act as if they took turns, whatever order the pieces
+  are listed in.
+- A form of 200 pieces, each with 50 stays, takes under three seconds.
 - A question about the future gets the piece's open stay, as the last place known.
 - A correction may leave a gap, during which no place is known. Removing a stay doesn't lengthen
   its neighbors.
@@ -46,6 +54,8 @@
 - A courier can tell roughly how many stays and trips there are, from their ids.
 - A query's unknown field is refused after a stranger's 401 and a 403 for a route that's for
   registrars, and before anything is looked up. If there are several, the first is named.
+- A blank filter of `/moves` or `/pieces` is refused, as is a blank `at`. Blank means empty, so a
+  space is searched for like any other text. A blank `after` is the first page.
 - A move that's refused as `before_last_move` names the piece's latest stay, whatever its date was.
 - A retry with an `Idempotency-Key` gets 409 `already_done`, and not the first reply, if that was
   over 1 MiB, its stay has been removed, or its courier has lost the trip.
@@ -66,6 +76,7 @@
 - An account's name has at most 64 bytes. A password needs 8 characters, and can't be a common one.
 - A request's body has at most 64 KiB, any other name, a title or a reason 500 characters, and a
   note 4,000. Times are in the years 0 to 9999, and are kept to the microsecond.
+- A form's body may have 2 MiB, so that 200 of the longest accession numbers fit.
 - A change loads all of its piece's stays, and gets 500 if that's too much work. That can happen from
   about 35,000 stays, or if a correction names some 20 MB of notes.
 - No other program writes to the database. One that did could change a stay and leave no record.
