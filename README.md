@@ -64,6 +64,7 @@ In a correction, `add` lists stays, each with `place_id`, `arrived_at`, `left_at
 - A list has up to `limit` `items`, at most 200. Pass its `next` as `after` for more. A page of corrections also ends once it has 1 MiB.
 - A refusal is `{"error": …}`, and some have a `code`. A history's are 409s: `two_places`, `no_time`, `no_such_stay`, `before_last_move` and `already_there`.
 - A field that a route doesn't take, in its body or its query, gets 400 `unknown_name`, with its name in `field`. Only `/healthz` ignores its query.
+- A blank filter of `/moves` or `/pieces` gets 400, with its name in `field`.
 - Send an `Idempotency-Key` header with a move or a correction, and a retry within a day isn't made again. It gets the first reply, or 409 `already_done`. A later retry counts as new.
 
 ## What's proved, and what's tested

@@ -12,6 +12,9 @@ pub type Name = Text
 // These are compared exactly, so a stray space would make a twin that looks the same.
 pub type UniqueName = Name where unicode.trim(it) == it, "can't begin or end with white space"
 
+// A text to search for. An empty one would find everything, so it's more likely a slip.
+pub type Sought = Text where not it.is_empty(), "can't be blank"
+
 pub type Note = Text where it.char_count() <= 4_000, "can't be over 4,000 characters"
 
 // A time that RFC 3339 can write in UTC. A Moment can be much earlier than Postgres allows.

@@ -7,7 +7,7 @@ import server/http { Created }
 import server/row_ids { Id }
 import server/verbs { Verbs }
 import ./access { Pieces, Registrar }
-import ./fields { Name, Paging, UniqueName }
+import ./fields { Name, Paging, Sought, UniqueName }
 
 pub fn add_routes(edit router: http.Router<Text>) {
   router.change("POST /pieces", add_piece)
@@ -28,7 +28,8 @@ fn add_piece(registrar: Registrar, edit tx: Tx, new: NewPiece) -> Created<Piece>
   Created(added else fail error.conflict("another piece has that accession number", code: "taken"))
 }
 
-data Lookup is http.Query { accession_number: Text? = none }
+data Lookup { accession_number: Sought? = none }
+Lookup is http.Query { null_is_none = false }
 
 fn list_pieces(registrar: Registrar, lookup: Lookup, paging: Paging) -> Page<Piece> {
   var rows = access.pieces(registrar).read_only()

@@ -119,3 +119,29 @@ test "a field is known by its decoded name, wherever it comes and whatever its v
     expect g.desk.call("HEAD", "/places?date=1", "").status() == 400
   })
 }
+
+test "a blank filter is refused, and a blank `after` is the first page" {
+  with_gallery(g => {
+    _ = move(g.desk, g.piece, g.vault, day(1))
+    filters = [("/moves", "piece_id place_id person since before"), ("/pieces", "accession_number")]
+    for (path, names) in filters {
+      for name in names.words() {
+        for query in ["{name}=", "{name}", "after=&{name}=&limit=1"] {
+          reply = g.desk.get("{path}?{query}")
+          expect reply.status() == 400 and reply.text_at("field") == name
+        }
+      }
+
+      expect g.desk.get("{path}?after=").int_at("items.size") == 1
+    }
+  })
+}
+
+test "a filter that's only a space isn't blank" {
+  with_gallery(g => {
+    _ = move(g.desk, g.piece, g.vault, day(1))
+    for path in ["/moves?person=%20", "/pieces?accession_number=%20"] {
+      expect g.desk.get(path).int_at("items.size") == 0
+    }
+  })
+}

@@ -8,7 +8,7 @@ import server/http
 import server/verbs { Verbs }
 import ./access { Registrar, Stays }
 import ./any_case
-import ./fields { Instant, Paging }
+import ./fields { Instant, Paging, Sought }
 import ./stays { StayView }
 import ./time_filter
 
@@ -101,14 +101,16 @@ fn moves_table(registrar: Registrar, stays: sql.Rows<StayView>) -> db_query.Tabl
   )
 }
 
-// A move has to match all of the fields that are given.
-data Search is http.Query {
+// A move has to match all of the fields that are given. A blank one is refused.
+data Search {
   piece_id: Int? = none,
   place_id: Int? = none,
-  person: Text? = none,
+  person: Sought? = none,
   since: Instant? = none,
   before: Instant? = none,
 }
+
+Search is http.Query { null_is_none = false }
 
 fn Search.filter(self) -> Filter {
   var terms = List<Filter>()
