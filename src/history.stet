@@ -136,7 +136,9 @@ pub fn History.fault(self) -> Refusal? {
   none
 }
 
-fn Stay.has_ended_by(self, instant: Moment) -> Bool { @left_at is some(left) and left <= instant }
+pub fn Stay.has_ended_by(self, instant: Moment) -> Bool {
+  @left_at is some(left) and left <= instant
+}
 
 // What each stay that a correction names is to become. None removes it.
 pub type Changes = Map<Int, Stay?>
