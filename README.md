@@ -22,6 +22,10 @@ That uses a development database. For a real one, set `DATABASE_URL` and run the
     api /pieces/1/corrections --json '{"reason": "Form 112", "amend": [
       {"id": 1, "left_at": "2020-03-03T09:00:00Z"}, {"id": 2, "arrived_at": "2020-03-03T09:00:00Z"}]}'
 
+    # Another says that it was then in the vault for two days in April. A form can list many pieces.
+    api /forms --json '{"reason": "Form 113", "accession_numbers": ["1921.4"], "place_id": 1,
+      "at": "2020-04-03T09:00:00Z", "until": "2020-04-05T09:00:00Z"}'
+
     api '/pieces/1/location?at=2020-03-05T00:00:00Z'
     api '/places/2/contents?at=2020-03-05T00:00:00Z'
     api '/moves?person=lind'
@@ -36,6 +40,7 @@ Each move begins a *stay*, which runs from `arrived_at` up to, but not including
 | `GET /places`, `/pieces`, `/pieces/:id` | `accession_number?` for `/pieces` | |
 | `POST /pieces/:id/moves` | `place_id`, `at?`, `moved_by?`, `note?` | Ends the open stay, and begins another |
 | `POST /pieces/:id/corrections` | `reason`, `amend?`, `add?`, `remove?` | Makes all of the changes or none |
+| `POST /forms` | `reason`, `accession_numbers`, `place_id`, `at`, `until?`, `from_place_id?`, `moved_by?`, `note?` | Enters a paper form for 1 to 200 pieces, or for none of them. Returns their `corrections`, in the form's order |
 | `GET /pieces/:id/location` | `at?` | The `place` and the `stay`, or nulls if none is known |
 | `GET /places/:id/contents` | `at?` | The pieces that were there |
 | `GET /pieces/:id/stays`, `/pieces/:id/corrections` | | The history, and each correction with its stays before and after |
@@ -46,6 +51,17 @@ Each move begins a *stay*, which runs from `arrived_at` up to, but not including
 | `GET /accounts`, `POST /accounts/:id/disable`, `/enable`, `/reset` | | People manage accounts of a lower role, and an admin can also disable and enable another admin. A reset returns a new `code` |
 
 In a correction, `add` lists stays, each with `place_id`, `arrived_at`, `left_at?`, `moved_by?` and `note?`. `amend` lists a stay's `id` with any of those fields, and `remove` lists ids.
+
+A form's `at` falls in one of a piece's stays, or in a gap, which includes the time before its first stay and after its last.
+- A new stay in the form's place runs from `at` to `until`, or without that, to the end of that stay or gap.
+- A stay that contained `at` now ends there. If `until` is before its old end, the piece goes back, in a second new stay. In a gap, the time from `until` on stays unknown.
+- New stays have the form's `note` and `moved_by`, which defaults to the caller. Each piece gets one correction, with the form's `reason`.
+
+A form that doesn't fit gets 409 `form_refused`. Its `pieces` has the `accession_number` of each piece that's in the way, in the form's order, with the first `code` that applies:
+1. `no_such_piece`. Numbers are matched exactly.
+2. `already_there`: it was in the form's place at `at`.
+3. `crosses_move`: one of its stays begins exactly at `at`, or `until` is after the end of that stay or gap.
+4. `not_from_there`: at `at` it was in a place other than `from_place_id`. A gap contradicts nothing.
 
 | For couriers | Takes | Does |
 |-|-|-|
@@ -65,7 +81,7 @@ In a correction, `add` lists stays, each with `place_id`, `arrived_at`, `left_at
 - A refusal is `{"error": …}`, and some have a `code`. A history's are 409s: `two_places`, `no_time`, `no_such_stay`, `before_last_move` and `already_there`.
 - A field that a route doesn't take, in its body or its query, gets 400 `unknown_name`, with its name in `field`. Only `/healthz` ignores its query.
 - A blank filter of `/moves` or `/pieces` gets 400, with its name in `field`.
-- Send an `Idempotency-Key` header with a move or a correction, and a retry within a day isn't made again. It gets the first reply, or 409 `already_done`. A later retry counts as new.
+- Send an `Idempotency-Key` header with a move, a correction or a form, and a retry within a day isn't made again. It gets the first reply, or 409 `already_done`. A later retry counts as new.
 
 ## What's proved, and what's tested
 The rules' numbers are those in NOTES.md.

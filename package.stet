@@ -9,8 +9,9 @@ limits src/main.stet
   only src/access may use server/tables
   only src/stays may use db.unchecked  // for the key of a piece's group of stays
 
-  // A correction is made only by the module that keeps a record of it.
+  // A correction is made only by a module that keeps a record of it.
   only src/corrections may use src/stays.correct
+  only src/forms may use src/stays.enter_form
 
   // The library's own rule doesn't let an admin disable another.
   only src/accounts may use members.allowed_by_app

@@ -88,7 +88,7 @@ fn Addition.to_stay(self, recorded_by: Str) -> Stay {
   }
 }
 
-data Correction is Json, Row {
+pub data Correction is Json, Row {
   id: Id<Corrections>,
   piece_id: Int,
   reason: Text,
@@ -98,7 +98,7 @@ data Correction is Json, Row {
 }
 
 // These stays are part of the correction's own row, so its reply can be repeated once they're gone.
-Correction is row_ids.Searchable { skip stays }
+pub Correction is row_ids.Searchable { skip stays }
 
 fn correct(registrar: Registrar, edit tx: Tx, id: Int, new: NewCorrection) -> Created<Correction> {
   // The changes that are made are those of this request, once it has been checked.
@@ -139,7 +139,7 @@ fn correct(registrar: Registrar, edit tx: Tx, id: Int, new: NewCorrection) -> Cr
   Created(keep_record(registrar, edit tx, id, new.reason, name, difference))
 }
 
-fn keep_record(
+pub fn keep_record(
   registrar: Registrar,
   edit tx: Tx,
   piece_id: Int,

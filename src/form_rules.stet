@@ -1,4 +1,5 @@
 // What a paper form does to one piece's history. Nothing here knows about HTTP or the database.
+import json { Json }
 import ./history { Changes, History, Stay }
 
 // The form's own stay begins at `at`. Without `until`, it lasts as long as it can.
@@ -14,6 +15,7 @@ pub data Form {
 
 // Why a form doesn't fit a piece. If several apply, the first is given.
 pub type Obstacle = no_such_piece | already_there | crosses_move | not_from_there
+pub Obstacle is Json
 
 // Unused ids, for the stay in the form's place and for the one that follows if the piece goes back.
 pub data NewIds { there: Int, back: Int }

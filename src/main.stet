@@ -16,6 +16,7 @@ import ./access { Role }
 import ./accounts
 import ./corrections
 import ./database
+import ./forms
 import ./moves
 import ./pieces
 import ./places
@@ -25,16 +26,19 @@ import ./stays
 import ./trips
 import ./whereabouts
 
-// A history is written only by these three handlers, each through the functions whose claims cover
+// A history is written only by these four handlers, each through the functions whose claims cover
 // it. So a new route can't change a stay without keeping what it replaced.
 claim never uses db_group.update except [stays.update]
 claim never uses stays.update except [stays.record_move, stays.correct]
 claim never uses stays.record_move except [moves.record_move, trips.record_arrival]
 claim never uses stays.correct except [corrections.correct]
+claim never uses db_group.update_each except [stays.enter_form]
+claim never uses stays.enter_form except [forms.enter]
 
 // Nothing else writes to the database, apart from these, which each have tables of their own.
 claim never uses Db.write except [
   stays.update,
+  stays.enter_form,
   stays.new_id,
   corrections.keep_record,
   pieces.add_piece,
@@ -63,6 +67,7 @@ fn add_routes(edit router: http.Router<Text>) {
   moves.add_routes(edit router)
   whereabouts.add_routes(edit router)
   corrections.add_routes(edit router)
+  forms.add_routes(edit router)
   search.add_routes(edit router)
   trips.add_routes(edit router)
   router.health("/healthz", () => true)

@@ -41,6 +41,12 @@ fn set_up_courier(name: Str) -> Customer {
     "\{\"reason\":\"Form of {name}\",\"amend\":[{amendment}]}",
   )
 
+  form = """
+    \{"reason":"Form of {name}","accession_numbers":["Piece of {name}"],"place_id":{room},
+    "at":"{day(-8)}","until":"{day(-7)}","from_place_id":{borrower},{signed}}
+    """
+  expect desk.post("/forms", form).status() == 201
+
   trips =
     List.filled_by(2, _ => scenes.try_add_trip(g, id, day(1), Clock.now() + 240h).int_at("id"))
   _ = courier.get("/trips?after={courier.get("/trips?limit=1").text_at("next")}")
@@ -56,7 +62,8 @@ fn set_up_courier(name: Str) -> Customer {
     people: [courier],
     staff: [desk],
     staff_only: [
-      "/accounts/*", "/pieces/*", "/places/*", "/moves", "POST /trips", "DELETE /trips/:id",
+      "/accounts/*", "/pieces/*", "/places/*", "/moves", "/forms", "POST /trips",
+      "DELETE /trips/:id",
     ],
     never_changes: [
       ([courier], "select * from stay where left_at < '2021-01-01' order by id"),

@@ -41,3 +41,11 @@ fn list_pieces(registrar: Registrar, lookup: Lookup, paging: Paging) -> Page<Pie
 pub fn find(registrar: Registrar, edit tx: Tx, id: Int) -> Piece {
   error.found(tx.find<Piece>(access.pieces(registrar), id))
 }
+
+// A number that no piece has is left out.
+pub fn ids_by_number(registrar: Registrar, edit tx: Tx, numbers: [Text]) -> Map<Text, Int> {
+  found = tx.all<Piece>(
+    "select * from {access.pieces(registrar)} where accession_number = any({numbers}) order by id"
+  )
+  Map.of(found, piece => (copy piece.accession_number, piece.id.value))
+}

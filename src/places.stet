@@ -33,7 +33,7 @@ fn list_places(registrar: Registrar, paging: Paging) -> Page<Place> {
   db.page<Place>(access.places(registrar), "id", paging.page())
 }
 
-// For a request's `place_id`, which gets 400 if there's no such place.
-pub fn check_exists(registrar: Registrar, edit tx: Tx, id: Int) {
-  _ = error.check_field("place_id", tx.find<Place>(access.places(registrar), id), "isn't a place")
+// For a field of a request, which gets 400 if there's no such place.
+pub fn check_exists(registrar: Registrar, edit tx: Tx, id: Int, field: Str = "place_id") {
+  _ = error.check_field(field, tx.find<Place>(access.places(registrar), id), "isn't a place")
 }

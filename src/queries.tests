@@ -58,6 +58,7 @@ const routes: [(Str, Str, Str)] = [
   ("POST", "/pieces/1/moves", ""),
   ("GET", "/pieces/1/corrections", "after limit"),
   ("POST", "/pieces/1/corrections", ""),
+  ("POST", "/forms", ""),
   ("GET", "/moves", "piece_id place_id person since before after limit"),
   ("GET", "/trips", "after limit"),
   ("POST", "/trips", ""),

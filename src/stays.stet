@@ -1,5 +1,5 @@
-// The stored histories. Every write to one goes through `update`, which locks the piece's stays as
-// a group, so two desks that change the same piece take turns.
+// The stored histories. Every write to one goes through `update` or `enter_form`, which lock each
+// piece's stays as a group, so two desks that change the same piece take turns.
 import error
 import json { Json }
 import sql { Row }
@@ -7,6 +7,7 @@ import server/db { Tx }
 import server/db_group
 import server/row_ids { Id }
 import ./access { Registrar, Stays }
+import ./form_rules { Form, NewIds, Obstacle }
 import ./history { Changes, History, Refusal, Stay }
 
 // A stay as replies show it.
@@ -103,6 +104,42 @@ pub fn correct(
   })
 }
 
+pub type Outcome = made(Difference) | refused(Obstacle)
+
+// Corrects each piece that the form fits, and returns every piece's outcome by its id. If any was
+// refused, the caller has to roll back the others. All of the locks are taken first, and together,
+// so the pieces' order can't cause a deadlock.
+pub fn enter_form(_: Registrar, edit tx: Tx, piece_ids: [Int], form: Form) -> Map<Int, Outcome> {
+  var targets = List<Target>()
+  for piece_id in piece_ids {
+    targets.push(Target { piece_id, ids: NewIds { there: new_id(edit tx), back: new_id(edit tx) } })
+  }
+
+  outcomes = db_group.update_each(
+    edit tx,
+    targets,
+    History {},
+    (stored, groups, target) => groups.add(
+      key_of(target.piece_id),
+      edit stored,
+      declare_tables,
+      is_valid,
+    ),
+    (stored, target) => (target.piece_id, apply_form(edit stored, target, form)),
+  ) catch Refusal(refusal) {
+    fail error_for(refusal)
+  }
+
+  Map.of_pairs(outcomes)
+}
+
+data Target { piece_id: Int, ids: NewIds }
+
+fn apply_form(edit stored: History, target: Target, form: Form) -> Outcome {
+  changes = form.changes_to(stored, target.ids) catch obstacle { return :refused(obstacle) }
+  :made(keep_rules(edit stored, same => make_changes(edit same, target.piece_id, changes)))
+}
+
 fn make_changes(edit stored: History, piece_id: Int, changes: Changes) -> Difference {
   claim if succeeds { History.correct returned _ }
   claim if succeeds {
@@ -147,7 +184,7 @@ type Change = pure fn(edit History) -> Difference fails Refusal | error.Error
 fn update(edit tx: Tx, piece_id: Int, change: Change) -> Difference {
   claim if succeeds { last keep_rules returned kept and kept == result }
 
-  key = db_group.key(["{piece_id}"])
+  key = key_of(piece_id)
   (answer, _) = db_group.update(edit tx, key, History {}, declare_tables, is_valid, stored => {
     keep_rules(edit stored, change)
   }) catch Refusal(refusal) {
@@ -156,6 +193,8 @@ fn update(edit tx: Tx, piece_id: Int, change: Change) -> Difference {
 
   answer
 }
+
+fn key_of(piece_id: Int) -> db_group.Key { db_group.key(["{piece_id}"]) }
 
 fn declare_tables(edit stored: History, edit tables: db_group.Tables) {
   tables.rows("stay (piece_id, id)", edit stored.stays)

@@ -1,0 +1,316 @@
+import keys { KeyChecks }
+import sql
+import server/scenarios { Reply, TestClient, anonymous }
+import server/test_db
+import ./scenes { Gallery, day, move, place_at }
+
+with scenarios
+with Keys, KeyChecks = scenes.fake_keys()
+
+// Days of 2020.
+const jan_1 = day(1)
+const feb_1 = day(32)
+const feb_10 = day(41)
+const mar_1 = day(61)
+const mar_3 = day(63)
+const mar_4 = day(64)
+const mar_5 = day(65)
+const apr_1 = day(92)
+const jun_1 = day(153)
+const jun_2 = day(154)
+const jul_1 = day(183)
+const jul_3 = day(185)
+
+// The scene is also given a registrar, rita. The gallery's own desk is the admin's.
+fn with_rita(scene: fn(Gallery, TestClient)) {
+  scenes.with_gallery(g => {
+    (_, rita) = scenes.add_person(g.desk, "rita", "registrar")
+    scene(g, rita)
+  })
+}
+
+// A usual piece is in the vault from January 1, and in the hall from June 1.
+fn Gallery.add_usual(self, number: Str) -> Int {
+  piece = scenes.add_piece(@desk, number)
+  first = json.object().put("place_id", @vault).put("at", jan_1)
+  body = first.put("moved_by", "Bo Lind").put("note", "crated").finish()
+  expect @desk.post("/pieces/{piece}/moves", body).status() == 201
+  expect move(@desk, piece, @hall, jun_1).status() == 201
+  piece
+}
+
+// A field that's none isn't sent.
+data Sent is Json {
+  reason: Text = "Form 112",
+  accession_numbers: List<Text>,
+  place_id: Int,
+  at: Moment,
+  until: Moment? = none,
+  from_place_id: Int? = none,
+  moved_by: Text? = none,
+  note: Text? = none,
+}
+
+fn form(numbers: Str, place_id: Int, at: Moment, until: Moment? = none) -> Sent {
+  Sent { accession_numbers: numbers.words().map(number => Text(number)), place_id, at, until }
+}
+
+fn send(client: TestClient, sent: Sent) -> Reply { client.post("/forms", json.encode(sent)) }
+
+data Shown { place_id: Int, arrived_at: Moment, left_at: Moment? }
+data ShownPage is Json { items: List<Shown> }
+
+fn Gallery.stays_of(self, piece: Int) -> List<(Int, Moment, Moment?)> {
+  page = json.decode<ShownPage>(@desk.get("/pieces/{piece}/stays").body)
+  page.items.map(stay => (stay.place_id, stay.arrived_at, stay.left_at))
+}
+
+// Returns a refusal's pieces, as in "A crosses_move, X no_such_piece".
+fn in_the_way(reply: Reply) -> Text {
+  expect reply.status() == 409 and reply.text_at("code") == "form_refused"
+  listed = List.filled_by(reply.int_at("pieces.size"), i => {
+    "{reply.text_at("pieces.{i}.accession_number")} {reply.text_at("pieces.{i}.code")}"
+  })
+
+  listed.join(", ")
+}
+
+fn everything_stored() -> List<List<Text?>> {
+  test_db.rows("select * from stay order by id")
+    + test_db.rows("select * from correction order by id")
+}
+
+test "a form puts a visit to the lab in the middle of a stay, as one correction" {
+  with_rita((g, rita) => {
+    piece = g.add_usual("A")
+    was = g.desk.get("/pieces/{piece}/stays")
+    sent = Sent {
+      ..form("A", g.lab, mar_3, mar_5),
+      from_place_id: g.vault,
+      moved_by: "Ann Roe",
+      note: "cleaning",
+    }
+
+    keyed = rita.with_header("idempotency-key", "form 112")
+    reply = send(keyed, sent)
+    expect reply.status() == 201 and reply.int_at("corrections.size") == 1
+    expect g.stays_of(piece) == [
+      (g.vault, jan_1, mar_3),
+      (g.lab, mar_3, mar_5),
+      (g.vault, mar_5, jun_1),
+      (g.hall, jun_1, none),
+    ]
+
+    now = g.desk.get("/pieces/{piece}/stays")
+    expect now.json_at("items.0") == was.json_at("items.0").replace("{jun_1}", "{mar_3}")
+    expect now.json_at("items.3") == was.json_at("items.1")
+    expect test_db.rows("select moved_by, note, recorded_by from stay order by arrived_at limit 3")
+      == [
+        ["Bo Lind", "crated", "admin"],
+        ["Ann Roe", "cleaning", "rita"],
+        ["Ann Roe", "cleaning", "rita"],
+      ]
+
+    kept = g.desk.get("/pieces/{piece}/corrections")
+    expect kept.json_at("items") == reply.json_at("corrections")
+    expect kept.text_at("items.0.reason") == "Form 112"
+      and kept.text_at("items.0.corrected_by") == "rita"
+    expect kept.json_at("items.0.stays.before") == "[{was.json_at("items.0")}]"
+    first_three = List.filled_by(3, i => now.json_at("items.{i}"))
+    expect kept.json_at("items.0.stays.after") == "[{first_three.join(",")}]"
+
+    expect scenes.pieces_in(g.desk, g.lab, mar_4) == [piece]
+    expect g.desk.get("/moves?person=ann+roe").int_at("items.size") == 2
+
+    stored = everything_stored()
+    repeat = send(keyed, sent)
+    expect repeat.status() == 201 and repeat.body == reply.body
+    expect in_the_way(send(rita, sent)) == "A already_there"
+    expect everything_stored() == stored
+  })
+}
+
+test "stays that meet in one place aren't joined, so another form can go between them" {
+  with_rita((g, rita) => {
+    piece = g.add_usual("A")
+    expect send(rita, form("A", g.hall, mar_3)).status() == 201
+    expect g.stays_of(piece)
+      == [(g.vault, jan_1, mar_3), (g.hall, mar_3, jun_1), (g.hall, jun_1, none)]
+
+    expect send(rita, form("A", g.vault, mar_5)).status() == 201
+    expect g.stays_of(piece) == [
+      (g.vault, jan_1, mar_3),
+      (g.hall, mar_3, mar_5),
+      (g.vault, mar_5, jun_1),
+      (g.hall, jun_1, none),
+    ]
+
+    plain = move(rita, piece, g.lab, apr_1)
+    expect plain.status() == 409 and plain.text_at("code") == "before_last_move"
+  })
+}
+
+test "a form can reach the next move, and can't cross it" {
+  with_rita((g, rita) => {
+    (a, _, c) = (g.add_usual("A"), g.add_usual("B"), g.add_usual("C"))
+    expect send(rita, form("A", g.lab, mar_3, jun_1)).status() == 201
+    expect g.stays_of(a) == [(g.vault, jan_1, mar_3), (g.lab, mar_3, jun_1), (g.hall, jun_1, none)]
+
+    for until in [jun_1 + 1us, jun_2] {
+      expect in_the_way(send(rita, form("B", g.lab, mar_3, until))) == "B crosses_move"
+    }
+
+    expect in_the_way(send(rita, form("B", g.lab, jun_1))) == "B crosses_move"
+    expect in_the_way(send(rita, form("B", g.hall, jun_1))) == "B already_there"
+
+    expect send(rita, form("C", g.lab, jul_1, jul_3)).status() == 201
+    expect g.stays_of(c) == [
+      (g.vault, jan_1, jun_1),
+      (g.hall, jun_1, jul_1),
+      (g.lab, jul_1, jul_3),
+      (g.hall, jul_3, none),
+    ]
+  })
+}
+
+test "a form fills part of a gap, or the rest of it" {
+  with_rita((g, rita) => {
+    piece = g.add_usual("A")
+    ended = "\{\"reason\":\"Left early\",\"amend\":[\{\"id\":1,\"left_at\":\"{feb_1}\"}]}"
+    expect g.desk.post("/pieces/{piece}/corrections", ended).status() == 201
+
+    reply = send(rita, Sent { ..form("A", g.lab, feb_1, feb_10), from_place_id: g.hall })
+    expect reply.status() == 201 and reply.json_at("corrections.0.stays.before") == "[]"
+    expect place_at(g.desk, piece, feb_10) is none
+
+    expect in_the_way(send(rita, form("A", g.vault, mar_1, jun_2))) == "A crosses_move"
+    expect send(rita, form("A 1921.4", g.vault, mar_1)).status() == 201
+    expect g.stays_of(piece) == [
+      (g.vault, jan_1, feb_1),
+      (g.lab, feb_1, feb_10),
+      (g.vault, mar_1, jun_1),
+      (g.hall, jun_1, none),
+    ]
+    expect g.stays_of(g.piece) == [(g.vault, mar_1, none)]
+  })
+}
+
+test "a form that doesn't fit lists every piece in its way, and changes none" {
+  with_rita((g, rita) => {
+    a = g.add_usual("A")
+    [b, c, d] = ["B", "C", "D"].map(number => scenes.add_piece(g.desk, number)) else panic("three")
+    for (piece, place, at) in [
+      (b, g.lab, jan_1),
+      (c, g.hall, jan_1),
+      (d, g.vault, jan_1),
+      (d, g.hall, mar_4),
+    ] {
+      expect move(g.desk, piece, place, at).status() == 201
+    }
+
+    stored = everything_stored()
+    keyed = rita.with_header("idempotency-key", "form 112")
+    for client in [rita, keyed, keyed] {
+      reply =
+        send(client, Sent { ..form("D A X C B", g.lab, mar_3, mar_5), from_place_id: g.vault })
+      expect in_the_way(reply)
+        == "D crosses_move, X no_such_piece, C not_from_there, B already_there"
+      expect everything_stored() == stored
+    }
+
+    // The refusal didn't use up the key.
+    reply = send(keyed, form("C A", g.lab, mar_3, mar_5))
+    expect reply.status() == 201 and reply.int_at("corrections.size") == 2
+    expect reply.int_at("corrections.0.piece_id") == c
+      and reply.int_at("corrections.1.piece_id") == a
+    expect place_at(g.desk, c, mar_5) == g.hall and place_at(g.desk, a, mar_5) == g.vault
+  })
+}
+
+test "only a registrar can send a form, and one that takes a piece from its borrower ends the trip" {
+  with_rita((g, rita) => {
+    (id, cleo) = scenes.add_person(g.desk, "cleo", "courier")
+    _ = move(g.desk, g.piece, g.borrower, day(12))
+    trip = scenes.try_add_trip(g, id, day(11), Clock.now() + 24h).int_at("id")
+
+    sent = form("1921.4", g.vault, day(21))
+    expect send(anonymous(), sent).status() == 401 and send(cleo, sent).status() == 403
+    expect cleo.get("/trips/{trip}/location").status() == 200
+    expect send(rita, sent).status() == 201
+    expect cleo.get("/trips/{trip}/location").status() == 404
+  })
+}
+
+fn numbers(count: Int) -> Text { List.filled_by(count, n => "N{n}").join(" ") }
+
+test "a bad field is named, before any piece is looked at" {
+  with_rita((g, rita) => {
+    (good, tomorrow) = (form("X", g.lab, mar_3), Clock.now() + 24h)
+    bad = [
+      (form("X", g.lab, mar_3, mar_3), "until"),
+      (form("X", g.lab, mar_3, mar_1), "until"),
+      (form("", g.lab, mar_3), "accession_numbers"),
+      (form(numbers(201), g.lab, mar_3), "accession_numbers"),
+      (form("1921.4 X 1921.4", 999, mar_3), "accession_numbers"),
+      (form("X", 999, tomorrow), "place_id"),
+      (Sent { ..copy good, from_place_id: 999 }, "from_place_id"),
+      (Sent { ..copy good, reason: " " }, "reason"),
+      (Sent { ..copy good, reason: "r".repeat(501) }, "reason"),
+      (Sent { ..copy good, moved_by: "" }, "moved_by"),
+      (Sent { ..copy good, moved_by: "m".repeat(501) }, "moved_by"),
+      (Sent { ..copy good, note: "n".repeat(4_001) }, "note"),
+    ]
+    for (sent, field) in bad {
+      reply = send(rita, sent)
+      expect reply.status() == 400 and reply.text_at("field") == field
+    }
+
+    early = [
+      (form("X", g.lab, tomorrow), "at"),
+      (form("X", g.lab, tomorrow, mar_3), "at"),
+      (form("X", g.lab, mar_3, tomorrow), "until"),
+    ]
+    for (sent, field) in early {
+      reply = send(rita, sent)
+      expect reply.status() == 400
+      expect reply.text_at("code") == "future" and reply.text_at("field") == field
+    }
+
+    expect send(rita, form(numbers(200), g.lab, mar_3)).int_at("pieces.size") == 200
+  })
+}
+
+const odd_numbers: Sql = """
+  insert into place (name, kind) values ('Lab', 'lab');
+  insert into piece (accession_number, title)
+  values ('1921.a', 'Study'), ('1921.a ', 'Study'), ('NULL', 'Study'), ('a,"b"\\', 'Study')
+  """
+
+test "accession numbers are matched exactly" {
+  scenes.with_old_server(odd_numbers, () => {
+    desk = scenes.log_in("admin")
+    for number in ["1921.A", " 1921.a", "1921", "1921.%", "", "9".repeat(501)] {
+      reply = send(desk, Sent { accession_numbers: [number], place_id: 1, at: mar_3 })
+      expect in_the_way(reply) == "{number} no_such_piece"
+    }
+
+    accession_numbers: List<Text> = ["1921.a ", `a,"b"\`, "NULL", "1921.a"]
+    reply = send(desk, Sent { accession_numbers, place_id: 1, at: mar_3 })
+    expect List.filled_by(4, i => reply.int_at("corrections.{i}.piece_id")) == [2, 4, 3, 1]
+  })
+}
+
+test "a text with a NUL gets 400, as in a correction" {
+  with_rita((g, rita) => {
+    _ = g.add_usual("A")
+    (good, stored) = (form("A", g.lab, mar_3), everything_stored())
+    correction = `{"reason":"Form\u0000","remove":[1]}`
+    expect rita.post("/pieces/2/corrections", correction).status() == 400
+    expect send(rita, form("A\u{0}", g.lab, mar_3)).status() == 400
+    expect send(rita, Sent { ..copy good, note: "\u{0}" }).status() == 400
+
+    // This one is only found once the stays have been written.
+    expect send(rita, Sent { ..copy good, reason: "Form\u{0}" }).status() == 400
+    expect everything_stored() == stored
+  })
+}
