@@ -30,12 +30,24 @@ data Patch { room: Room?, from: Day?, to: Day??, mover: Mover?, remark: Remark? 
 type Pick = Int where 0 <= it <= 3
 type Edit = add(Visit) | amend(Pick, Patch) | remove(Pick)
 
+// The accession numbers on a form. No piece has the number X.
+table Listing | numbers: Str {
+  first       | "1921.4"
+  second      | "1987.12"
+  both        | "1921.4 1987.12"
+  backwards   | "1987.12 1921.4"
+  stray       | "1987.12 X 1921.4"
+}
+
+data Paper { listing: Listing, visit: Visit, from_room: Room? }
+
 // A move has no end, so its `to` is ignored.
 type Step =
   | move(Desk, Work, Visit)
   | arrive(Day, Remark?)
   | correct(Desk, Work, Edit)
   | correct_two(Desk, Work, Edit, Edit)
+  | form(Desk, Paper)
 
 table Word | typed: Str {
   in_mover | "LIND"
@@ -202,6 +214,7 @@ fn World.take(self, edit model: Model, step: Step) {
     :correct(desk, work, only) => @try_correction(edit model, desk, work, [only])
     :correct_two(desk, work, first, second) =>
       @try_correction(edit model, desk, work, [first, second])
+    :form(desk, paper) => @try_form(edit model, desk, paper)
   }
 }
 
@@ -255,16 +268,110 @@ fn World.try_correction(self, edit model: Model, desk: Desk, work: Work, edits: 
   expect reply.status() == if is_empty { 400 } else if is_allowed { 201 } else { 409 }
   if reply.status() != 201 { return }
 
-  after = in_order(after)
-  for at, edit entry in after {
-    if entry.id == 0 { entry.id = reply.int_at("stays.after.{at}.id") }
+  stays = Replaced { before: in_order(before), after: in_order(after) }
+  record = Record { piece_id, reason: sent.reason, corrected_by: desk.name, stays }
+  model.expect_record(record, json.decode<Record>(reply.body))
+}
+
+// The new stays take their ids from the record that the service made.
+fn Model.expect_record(edit self, expected: Record, made: Record) {
+  var record = copy expected
+  for at, edit entry in record.stays.after {
+    if entry.id == 0 { entry.id = made.stays.after[at].id }
   }
 
-  stays = Replaced { before: in_order(before), after }
-  record = Record { piece_id, reason: sent.reason, corrected_by: desk.name, stays }
-  expect json.decode<Record>(reply.body) == record
-  model.entries = model.entries.filter(entry => not before.has(entry)) + after
-  model.records.push(record)
+  expect made == record
+  @entries = @entries.filter(entry => not record.stays.before.has(entry)) + record.stays.after
+  @records.push(record)
+}
+
+data SentForm is Json {
+  reason: Text,
+  accession_numbers: List<Text>,
+  place_id: Int,
+  at: Moment,
+  until: Moment?,
+  from_place_id: Int?,
+  moved_by: Text?,
+  note: Text?,
+}
+
+data InTheWay is Json { accession_number: Text, code: Text }
+data Records is Json { corrections: List<Record> }
+type Fit = fits(Replaced) | refused(Text)
+
+// `visit` is the stay that the form describes, which ends at its `until`.
+fn Model.fit(self, visit: Entry, from_place_id: Int?) -> Fit {
+  here = entries_on(@entries, visit.piece_id, visit.arrived_at)
+  days = [0, 1, 2, 3, 4, 5, 6].map(n => day(n)).filter(date => date > visit.arrived_at)
+  end = days.filter(date => entries_on(@entries, visit.piece_id, date) != here).min()
+
+  if here.any(entry => entry.place_id == visit.place_id) { return :refused("already_there") }
+  is_too_long = visit.left_at is some(until) and until > (end else much_later)
+  if is_too_long or here.any(entry => entry.arrived_at == visit.arrived_at) {
+    return :refused("crosses_move")
+  }
+
+  if from_place_id is some(from) and here.any(entry => entry.place_id != from) {
+    return :refused("not_from_there")
+  }
+
+  var after = here.map(entry => Entry { ..copy entry, left_at: visit.arrived_at })
+  after.push(Entry { ..copy visit, left_at: visit.left_at else end })
+  if here.first() is some(entry) and visit.left_at is some(until) and entry.is_on(until) {
+    after.push(Entry { ..copy visit, place_id: entry.place_id, arrived_at: until, left_at: end })
+  }
+
+  :fits(Replaced { before: here, after })
+}
+
+fn World.try_form(self, edit model: Model, desk: Desk, paper: Paper) {
+  given = @sent_for(paper.visit.as_patch())
+  sent = SentForm {
+    reason: "Form {model.records.size}",
+    accession_numbers: paper.listing.numbers.words().map(number => Text(number)),
+    place_id: @rooms[paper.visit.room],
+    at: day(paper.visit.from),
+    until: paper.visit.to.map(n => day(n)),
+    from_place_id: paper.from_room.map(room => @rooms[room]),
+    moved_by: given.moved_by,
+    note: given.note,
+  }
+
+  reply = @desks[Int(desk)].post("/forms", json.encode(sent))
+  if sent.until is some(until) and until <= sent.at {
+    expect reply.status() == 400
+    return
+  }
+
+  var records = List<Record>(), in_the_way = List<InTheWay>()
+  for accession_number in sent.accession_numbers {
+    if accession_number == "X" {
+      in_the_way.push(InTheWay { accession_number, code: "no_such_piece" })
+      continue
+    }
+
+    visit = @entry_for(desk.name, if accession_number == "1921.4" { 0 } else { 1 }, paper.visit)
+    match model.fit(visit, sent.from_place_id) {
+      :fits(stays) => records.push(Record {
+        piece_id: visit.piece_id,
+        reason: sent.reason,
+        corrected_by: desk.name,
+        stays,
+      })
+      :refused(code) => in_the_way.push(InTheWay { accession_number, code })
+    }
+  }
+
+  if not in_the_way.is_empty() {
+    expect reply.status() == 409 and reply.json_at("pieces") == json.encode(in_the_way)
+    return
+  }
+
+  expect reply.status() == 201
+  made = json.decode<Records>(reply.body).corrections
+  expect made.size == records.size
+  for at, record in records { model.expect_record(record, made[at]) }
 }
 
 // ## Asking both
@@ -414,8 +521,8 @@ fn plain_questions() -> List<Question> {
   questions + Word.all.map(word => Question { word })
 }
 
-test "moves, corrections and searches agree with a calendar" (
-  steps: [Step; 18],
+test "moves, corrections, forms and searches agree with a calendar" (
+  steps: [Step; 24],
   questions: [Question; 6],
 ) {
   set_time_limit(5m)
@@ -446,6 +553,41 @@ test "searches agree with the calendar after any stay is added, removed or moved
     changes: List<Edit> = [:add(visit), :remove(pick), :amend(pick, patch)]
     world.take(edit model, :correct(:admin, 0, changes[kind]))
     world.expect_same_search(model, Question {})
+    for room in 0..=3 { world.expect_same_search(model, Question { room }) }
+  })
+}
+
+// The first piece has two stays that meet, a gap, and an open stay. The second is with its
+// borrower, and then nowhere known. So the forms begin and end at each edge of a stay or a gap, and
+// inside one.
+test "a form for any span of days agrees with the calendar" {
+  set_time_limit(5m)
+  (from, to) = (each(0..=6), each(1..=7))
+  if to <= from { return }
+
+  with_world(world => {
+    var model = Model {}
+    history: List<(Work, Room, Day, Day?)> = [
+      (0, 0, 0, 2),
+      (0, 1, 2, 3),
+      (0, 0, 5, none),
+      (1, 3, 1, 5),
+    ]
+    for (work, room, first, last) in history {
+      stay = Visit { room, from: first, to: last, mover: :bo, remark: :crated }
+      world.take(edit model, :correct(:admin, work, :add(stay)))
+    }
+
+    visit = Visit { room: 2, from, to: Day.of(to), mover: none, remark: :torn }
+    papers = [
+      Paper { listing: :stray, visit: Visit { ..visit, room: 0 }, from_room: 1 },
+      Paper { listing: :backwards, visit, from_room: 0 },
+      Paper { listing: :first, visit, from_room: none },
+      Paper { listing: :second, visit, from_room: 3 },
+    ]
+    for paper in papers { world.take(edit model, :form(:rita, paper)) }
+
+    world.expect_same_as(model)
     for room in 0..=3 { world.expect_same_search(model, Question { room }) }
   })
 }
