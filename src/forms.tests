@@ -1,5 +1,6 @@
 import keys { KeyChecks }
 import sql
+import tasks
 import server/scenarios { Reply, TestClient, anonymous }
 import server/test_db
 import ./scenes { Gallery, day, move, place_at }
@@ -16,6 +17,8 @@ const mar_3 = day(63)
 const mar_4 = day(64)
 const mar_5 = day(65)
 const apr_1 = day(92)
+const apr_3 = day(94)
+const apr_5 = day(96)
 const jun_1 = day(153)
 const jun_2 = day(154)
 const jul_1 = day(183)
@@ -312,5 +315,98 @@ test "a text with a NUL gets 400, as in a correction" {
     // This one is only found once the stays have been written.
     expect send(rita, Sent { ..copy good, reason: "Form\u{0}" }).status() == 400
     expect everything_stored() == stored
+  })
+}
+
+// ## Races and failures
+
+// Returns how many stays and how many corrections each piece has, apart from the gallery's own.
+fn counts() -> List<List<Text?>> {
+  test_db.rows("""
+    select (select count(*) from stay where piece_id = piece.id),
+      (select count(*) from correction where piece_id = piece.id)
+    from piece where accession_number <> '1921.4'
+    """)
+}
+
+// Sends two forms at once, with the pieces in opposite orders. The first is for March 3 to 5.
+fn Gallery.race(self, rita: TestClient, listed: Str, at: Moment, until: Moment) -> List<Int> {
+  backwards = listed.words().list().reversed().join(" ")
+  both = [form(listed, @lab, mar_3, mar_5), form(backwards, @lab, at, until)]
+  tasks.map_index(2, i => send(rita, both[i]).status()).sorted()
+}
+
+test "two forms for the same fifty pieces, in opposite orders, take turns" {
+  set_time_limit(5m)
+  with_rita((g, rita) => {
+    listed = numbers(50)
+    for number in listed.words() { _ = g.add_usual(number) }
+    if each(true, false) {
+      expect g.race(rita, listed, apr_3, apr_5) == [201, 201]
+      expect counts() == List.filled(50, ["6", "2"])
+    } else {
+      expect g.race(rita, listed, mar_3, mar_5) == [201, 409]
+      expect counts() == List.filled(50, ["4", "1"])
+    }
+  })
+}
+
+test "of two forms for the same days, one is entered, however they interleave" {
+  set_time_limit(5m)
+  with_rita((g, rita) => {
+    _ = (g.add_usual("A"), g.add_usual("B"))
+    expect simulate(only: [], () => g.race(rita, "A B", mar_3, mar_5)) == [201, 409]
+    expect counts() == [["4", "1"], ["4", "1"]]
+  })
+}
+
+test "a form, a move and a correction of the same stays take turns" {
+  set_time_limit(5m)
+  with_rita((g, rita) => {
+    (a, b) = (g.add_usual("A"), g.add_usual("B"))
+    amendment = `{"reason":"Damage","amend":[{"id":2,"note":"Torn"}]}`
+    statuses = simulate(only: [], () => tasks.map_index(3, i => match i {
+      0 => send(rita, form("A B", g.lab, jul_1, jul_3)).status()
+      1 => move(g.desk, b, g.vault, day(184)).status()
+      else => g.desk.post("/pieces/{a}/corrections", amendment).status()
+    }))
+
+    // The move is dated during the form's visit, so only the first of those two is made.
+    expect statuses == [201, 409, 201] or statuses == [409, 201, 201]
+    expect counts()
+      == if statuses[0] == 201 { [["4", "2"], ["4", "1"]] } else { [["2", "1"], ["3", "0"]] }
+    expect g.desk.get("/pieces/{a}/stays").text_at("items.1.note") == "Torn"
+  })
+}
+
+test "an arrival that's sent with the form for the piece's return can't take it back" {
+  set_time_limit(5m)
+  with_rita((g, rita) => {
+    (id, cleo) = scenes.add_person(g.desk, "cleo", "courier")
+    _ = move(g.desk, g.piece, g.borrower, day(12))
+    trip = scenes.try_add_trip(g, id, day(11), Clock.now() + 24h).int_at("id")
+    statuses = simulate(only: [], () => tasks.map_index(2, i => {
+      if i == 0 { return send(rita, form("1921.4", g.vault, day(21))).status() }
+      cleo.post("/trips/{trip}/arrival", json.object().put("at", day(22)).finish()).status()
+    }))
+
+    expect statuses == [201, 404] or statuses == [201, 409]
+    expect g.stays_of(g.piece) == [(g.borrower, day(12), day(21)), (g.vault, day(21), none)]
+  })
+}
+
+test "a form is entered for all of its pieces or none, whatever fails, and a retry enters it once" {
+  set_time_limit(5m)
+  with_rita((g, rita) => {
+    _ = (g.add_usual("A"), g.add_usual("B"))
+    untouched = everything_stored()
+    entered: List<List<Text?>> = [["4", "1"], ["4", "1"]]
+    (keyed, sent) =
+      (rita.with_header("idempotency-key", "form 112"), form("A B", g.lab, mar_3, mar_5))
+    reply = simulate(() => send(keyed, sent))
+    expect counts() == entered or everything_stored() == untouched and reply.end is not :status(201)
+
+    expect send(keyed, sent).status() == 201
+    expect counts() == entered
   })
 }
