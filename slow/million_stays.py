@@ -1,6 +1,7 @@
 #!/usr/bin/env python3
-# Checks that searches of a million stays take under a second. Loading them takes some minutes, so
-# the gate doesn't run this. It needs psql, and an empty database in DATABASE_URL:
+# Checks that searches of a million stays take under a second, and a form for 200 of their pieces
+# under three. Loading them takes some minutes, so the gate doesn't run this. It needs psql, and an
+# empty database in DATABASE_URL:
 #
 #     stet build && DATA=$(mktemp -d) kit/bin/with-database slow/million_stays.py
 import json
@@ -86,6 +87,21 @@ def timed(search, token):
     return page
 
 
+def timed_form(token):
+    form = {
+        "reason": "Inventory",
+        "accession_numbers": [str(n) for n in range(100, 20_001, 100)],
+        "place_id": UNUSED,
+        "at": "2005-01-01T00:00:01Z",
+        "until": "2005-01-01T00:00:02Z",
+    }
+    began = time.monotonic()
+    assert len(call("/forms", form, token)["corrections"]) == 200
+    seconds = time.monotonic() - began
+    print(f"{seconds:.3f} s  a form of 200 pieces")
+    assert seconds < 3
+
+
 settings = {"PORT": PORT, "ADMIN_NAME": "admin", "ADMIN_PASSWORD": PASSWORD}
 server = subprocess.Popen([os.environ.get("PROGRAM", "tmp/main")], env={**os.environ, **settings})
 try:
@@ -97,6 +113,7 @@ try:
         assert len(page["items"]) == count, len(page["items"])
         if page.get("next"):
             timed({**search, "after": page["next"]}, token)
+    timed_form(token)
 finally:
     server.kill()
     server.wait()

@@ -1,7 +1,7 @@
 #!/usr/bin/env python3
 # Runs two copies of the built server on one database. They race to disable admins and to change the
-# same pieces, are killed, and are sent the largest corrections that fit in a request, which are then
-# read back.
+# same pieces, are killed, and are sent the largest forms and corrections that fit in a request,
+# which are then read back.
 import http.client
 import json
 import os
@@ -190,6 +190,71 @@ def large_records(rooms):
     assert every_item(f"/pieces/{piece}/corrections") == made
 
 
+def stock(rooms):
+    """Adds 200 pieces with the longest accession numbers. Each has 50 stays of 100 hours."""
+    numbers = [f"{n:03}" + "🖼" * 497 for n in range(200)]
+    ledger = [
+        {"place_id": rooms[n % 2], "arrived_at": hour(100 * n), "left_at": hour(100 * n + 100)}
+        for n in range(50)
+    ]
+    for number in numbers:
+        must(f"/pieces/{add_piece(number)}/corrections", {"reason": "Old ledger", "add": ledger})
+    return numbers
+
+
+def visit(numbers, lab, begins):
+    times = {"at": hour(begins), "until": hour(begins + 1)}
+    return {"reason": f"Form {begins}", "accession_numbers": numbers, "place_id": lab, **times}
+
+
+def visitors(lab, begins):
+    present = every_item(f"/places/{lab}/contents", f"at={hour(begins)}")
+    return sorted(piece["accession_number"] for piece in present)
+
+
+def large_forms(numbers, lab):
+    began = time.monotonic()
+    assert len(must("/forms", visit(numbers, lab, 10))["corrections"]) == 200
+    assert time.monotonic() - began < 3
+
+    longest = {"reason": "🖼" * 500, "moved_by": "🖼" * 500, "note": "🖼" * 4_000}
+    last = must("/forms", {**visit(numbers, lab, 20), **longest})["corrections"][-1]
+    assert every_item(f"/pieces/{last['piece_id']}/corrections")[-1] == last
+    assert visitors(lab, 10) == visitors(lab, 20) == numbers
+
+    status, reply = call("/forms", visit(numbers, lab, 20))
+    assert status == 409 and [piece["accession_number"] for piece in reply["pieces"]] == numbers
+
+
+def racing_forms(numbers, lab):
+    """Three forms are each sent to both servers at once, with their pieces shuffled."""
+    def send(n):
+        shuffled = random.Random(n).sample(numbers, len(numbers))
+        return call("/forms", visit(shuffled, lab, 30 + n // 2 * 2), copy=n % 2)[0]
+
+    with ThreadPoolExecutor(6) as desks:
+        statuses = list(desks.map(send, range(6)))
+
+    for n in (0, 2, 4):
+        assert sorted(statuses[n : n + 2]) == [201, 409], statuses
+        assert visitors(lab, 30 + n) == numbers and visitors(lab, 31 + n) == []
+
+
+def killed_forms(numbers, lab):
+    """Kills the server at several points in a form. Sending it again then finds all of it or none."""
+    for n, delay in enumerate([0.05, 0.1, 0.2, 0.3, 0.5]):
+        form = visit(numbers, lab, 50 + 2 * n)
+        with ThreadPoolExecutor(1) as desk:
+            desk.submit(call, "/forms", form)
+            time.sleep(delay)
+            kill_all()
+
+        start(PORTS[0])
+        status, reply = call("/forms", form)
+        assert status == 201 or len(reply["pieces"]) == 200, (status, reply)
+        assert visitors(lab, 50 + 2 * n) == numbers
+
+
 try:
     start(PORTS[0])
     start(PORTS[1], admin="second")
@@ -207,5 +272,12 @@ try:
 
     long_history(rooms)
     large_records(rooms)
+
+    start(PORTS[1])
+    numbers = stock(rooms)
+    lab = must("/places", {"name": "Lab", "kind": "lab"})["id"]
+    large_forms(numbers, lab)
+    racing_forms(numbers, lab)
+    killed_forms(numbers, lab)
 finally:
     kill_all()
