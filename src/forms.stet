@@ -47,6 +47,16 @@ fn NewForm.check(self, registrar: Registrar, edit tx: Tx) {
   }
 }
 
+spec fn is_as_sent(given: NewForm, name: Str, form: Form) -> Bool {
+  form.recorded_by == name
+    and form.place_id == given.place_id
+    and form.at == given.at
+    and form.until == given.until
+    and form.from_place_id == given.from_place_id
+    and form.moved_by == (given.moved_by else name)
+    and form.note == given.note
+}
+
 fn NewForm.signed_by(self, name: Str) -> Form {
   Form {
     place_id: @place_id,
@@ -90,6 +100,22 @@ Answer is http.Reply {
 }
 
 fn enter(registrar: Registrar, edit tx: Tx, new: NewForm) -> Answer {
+  // The form that's entered is the one that was sent, once it has been checked.
+  claim before stays.enter_form(_, _, _, form) {
+    NewForm.check(new, _, _) returned _
+      and stays.enter_form never called
+      and (last access.name_of(_, registrar.id) returned name and is_as_sent(new, name, form))
+  }
+
+  claim before corrections.keep_record(_, _, _, reason, name, _) {
+    reason == new.reason and (last access.name_of(_, registrar.id) returned found and found == name)
+  }
+
+  // It's only said to be entered if it has as many corrections as pieces.
+  claim if succeeds and result is :entered(entered) {
+    entered.corrections.size == new.accession_numbers.size
+  }
+
   new.check(registrar, edit tx)
   name = access.name_of(edit tx, registrar.id)
   ids = pieces.ids_by_number(registrar, edit tx, new.accession_numbers)

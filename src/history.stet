@@ -144,7 +144,7 @@ pub fn Stay.has_ended_by(self, instant: Moment) -> Bool {
 pub type Changes = Map<Int, Stay?>
 
 // Returns the history as it would be after these changes, whether or not that's sound.
-fn History.changed_by(self, changes: Changes) -> History {
+pub fn History.changed_by(self, changes: Changes) -> History {
   claim every id: Int {
     result.stays.get(id) == if changes.get(id) is some(change) { change } else { @stays.get(id) }
   }

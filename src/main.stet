@@ -34,6 +34,7 @@ claim never uses stays.record_move except [moves.record_move, trips.record_arriv
 claim never uses stays.correct except [corrections.correct]
 claim never uses db_group.update_each except [stays.enter_form]
 claim never uses stays.enter_form except [forms.enter]
+claim never uses corrections.keep_record except [corrections.correct, forms.enter]
 
 // Nothing else writes to the database, apart from these, which each have tables of their own.
 claim never uses Db.write except [

@@ -110,6 +110,8 @@ pub type Outcome = made(Difference) | refused(Obstacle)
 // refused, the caller has to roll back the others. All of the locks are taken first, and together,
 // so the pieces' order can't cause a deadlock.
 pub fn enter_form(_: Registrar, edit tx: Tx, piece_ids: [Int], form: Form) -> Map<Int, Outcome> {
+  claim before apply_form(_, _, applied) { applied == form }
+
   var targets = List<Target>()
   for piece_id in piece_ids {
     targets.push(Target { piece_id, ids: NewIds { there: new_id(edit tx), back: new_id(edit tx) } })
@@ -136,6 +138,37 @@ pub fn enter_form(_: Registrar, edit tx: Tx, piece_ids: [Int], form: Form) -> Ma
 data Target { piece_id: Int, ids: NewIds }
 
 fn apply_form(edit stored: History, target: Target, form: Form) -> Outcome {
+  // It's refused exactly when something is in the way, and then changes nothing.
+  claim if history.is_sound(old stored) {
+    succeeds and match result {
+      :made(_) => form_rules.first_obstacle(old stored, form) is none
+      :refused(obstacle) => form_rules.first_obstacle(old stored, form) == some(obstacle)
+    }
+  }
+
+  claim if fails or result is :refused(_) { identical(stored, old stored) }
+
+  // It removes no move, and leaves each one's time, place, names and note.
+  claim every id, was in (old stored).stays {
+    stored.stays.get(id) is some(now) and now == Stay { ..was, left_at: now.left_at }
+  }
+
+  // It adds the stay that the form describes, and changes where the piece was at no other time.
+  claim if history.is_sound(old stored) and succeeds and result is :made(_) {
+    stored.stays.get(target.ids.there) is some(visit)
+      and form_rules.is_visit(old stored, form, visit)
+      and form_rules.differs_only_during(visit, old stored, stored)
+  }
+
+  claim every id, stay in stored.stays {
+    (old stored).stays.has(id) or form_rules.is_signed(form, stay)
+  }
+
+  // What it returns is the record of what it did, from the function that checks that.
+  claim if succeeds and result is :made(difference) {
+    last keep_rules returned kept and kept == difference
+  }
+
   changes = form.changes_to(stored, target.ids) catch obstacle { return :refused(obstacle) }
   :made(keep_rules(edit stored, same => make_changes(edit same, target.piece_id, changes)))
 }
