@@ -49,7 +49,8 @@ None.
   piece is and record its move to that borrower, and no more. A registrar records its return.
 - A trip is over at `ends_at`, or once its piece has left the borrower, for another place or for
   none known, later than the trip's start. That goes by the history as it stands, so a correction
-  can end a trip or reopen it. Two stays at the borrower with no gap between them aren't a leaving.
+  or a form can end a trip or reopen it. Two stays at the borrower with no gap between them aren't a
+  leaving.
 - A courier can't date an arrival before the start of their trip. A registrar can be a courier too.
 - A courier can tell roughly how many stays and trips there are, from their ids.
 - A query's unknown field is refused after a stranger's 401 and a 403 for a route that's for
@@ -58,7 +59,8 @@ None.
   space is searched for like any other text. A blank `after` is the first page.
 - A move that's refused as `before_last_move` names the piece's latest stay, whatever its date was.
 - A retry with an `Idempotency-Key` gets 409 `already_done`, and not the first reply, if that was
-  over 1 MiB, its stay has been removed, or its courier has lost the trip.
+  over 1 MiB, its stay has been removed, or its courier has lost the trip. A form's reply can be that
+  large if it has 200 pieces and a long note.
 - Pieces, places and accounts are never renamed, merged or deleted. Accession numbers and places'
   names are unique, and are compared exactly.
 - A new accession number or place name can't begin or end with Unicode's white space, which doesn't
@@ -77,6 +79,9 @@ None.
 - A request's body has at most 64 KiB, any other name, a title or a reason 500 characters, and a
   note 4,000. Times are in the years 0 to 9999, and are kept to the microsecond.
 - A form's body may have 2 MiB, so that 200 of the longest accession numbers fit.
+- A text with a NUL gets 400. Any other accession number on a form is looked up as it is, even a
+  blank one.
 - A change loads all of its piece's stays, and gets 500 if that's too much work. That can happen from
-  about 35,000 stays, or if a correction names some 20 MB of notes.
+  about 35,000 stays, or if a correction names some 20 MB of notes. A form loads those of all its
+  pieces.
 - No other program writes to the database. One that did could change a stay and leave no record.

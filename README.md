@@ -88,27 +88,35 @@ The rules' numbers are those in NOTES.md.
 
 ### Proved
 Of a piece's history, once it's loaded:
-- If the piece was never in two places at once, no move or correction makes it so (rule 1).
+- If the piece was never in two places at once, no move, correction or form makes it so (rule 1).
 - The history takes a correction exactly when its result has no overlapping stays, and none that lasts no time. That changes just the stays that it names.
 - It takes a move exactly when that's later than all that's recorded, and isn't to where the piece already is.
 - A move or a correction that it refuses leaves it as it was (rule 2).
 - A move never changes where the piece was before that instant (rule 4). It ends the open stay, and changes nothing else in any earlier one, including its note and its names (rule 5).
 - A move adds one stay, which is the one in its reply.
 - Any other change to a recorded stay is a correction. Its record is handed over to be saved, with every field of each stay that it names, before and after (rule 5).
+- A form never removes a move, or changes its time, place, names or note (rule 10). Each stay that it adds has the form's names and note.
+
+Of a form and one piece's history, if the piece was never in two places at once:
+- It's refused exactly when `already_there`, `crosses_move` or `not_from_there` applies, with the first that does, and then changes nothing.
+- Otherwise it adds a stay in its place, from `at` to `until`, or without that, to the piece's next arrival or leaving. At every other instant, the piece is where it was before, or still nowhere known (rule 10).
 
 Of requests:
 - A move, a courier's arrival or a stay that a correction adds has the place, times, mover and note that were sent, and the caller's name. An amendment changes only the fields that it gives, and never `recorded_by`.
+- The form that each history is given is the one that was sent. Its records are handed over with its reason and the caller's name, and a reply that says it was entered has as many corrections as it has pieces.
 - The condition that finds an instant's stay is true of a stay exactly when it contains that instant. A piece's location and a room's contents both use it, for the instant that was asked about (rule 3).
 - Every route is declared for registrars alone, apart from signing in and out, joining, changing a password, the health check and the three for couriers. Only signing in, joining and the health check are open to strangers (rule 6).
 - An arrival moves only the trip's piece, to its borrower, and isn't dated before the trip (rule 6).
 
-The compiler also checks that only moves, arrivals and corrections reach the code that changes a history, and that no function writes to the database unless src/main.stet lists it. The libraries' own writes, such as to accounts, aren't counted, nor is the trigger that indexes moves by place.
+The compiler also checks that only moves, arrivals, corrections and forms reach the code that changes a history, and that no function writes to the database unless src/main.stet lists it. The libraries' own writes, such as to accounts, aren't counted, nor is the trigger that indexes moves by place.
 
 ### Where the proofs stop
 A proof can't see what SQL does, and trusts the libraries. So these are only tested:
 - Reading a request's JSON, looking up the caller's name, taking a missing `at` as now, choosing unused ids, and the checks that come before a change, such as that no time is in the future and no stay is named twice.
-- Refusing a query's unknown fields (rule 8).
+- Refusing a query's unknown fields (rule 8), and blank filters.
 - Locking and loading a history, passing it to the proved code untouched, saving what that leaves, saving a correction's record in the same transaction, and rolling both back after a refusal or a failure.
+- Finding a form's pieces, giving each its own record, the order of its reply, and that it's entered for all of them or none (rule 11).
+- That changes which are sent at once take turns.
 - The SQL that the condition on an instant becomes, and the rest of each query: choosing the piece or the room, and what the reply shows. Searches, their index of places, and lists aren't proved at all.
 - Signing in, roles and accounts, including that an admin always remains (rule 9).
 - Whether a courier is on a trip, including that it's over once the piece has left the borrower (rule 7).
@@ -118,4 +126,4 @@ A proof can't see what SQL does, and trusts the libraries. So these are only tes
 Postgres checks at every commit that no stays overlap, and that no correction's record is changed or deleted. That covers other programs' writes too. Nothing stops another program from changing a stay without a record.
 
 ### The tests
-They compare every field of two pieces' stays, corrections, rooms and searches with a day-by-day calendar, as three people change them. They ask about each microsecond around a move. They try every route as a courier, and compare what one is sent with and without a secret. They check a courier's access in every history of four days, send every route every query field, and search for every cased letter. They also inject crashes and lost replies, race desks, couriers and admins against each other, and race two real servers. slow/million_stays.py, which the gate doesn't run, times searches of a million stays.
+They compare every field of two pieces' stays, corrections, rooms and searches with a day-by-day calendar, as three people change them. They try a form for every span of a week. They ask about each microsecond around a move. They try every route as a courier, and compare what one is sent with and without a secret. They check a courier's access in every history of four days, send every route every query field, and search for every cased letter. They also inject crashes and lost replies, race desks, couriers and admins against each other, race two real servers, and kill one during a form of 200 pieces. slow/million_stays.py, which the gate doesn't run, times searches and a form among a million stays.
