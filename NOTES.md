@@ -1,13 +1,16 @@
 # Notes
 
 ## Open questions
-None.
+- Should a courier see everything that's at a borrower? The ticket for a courier's list says "the
+  pieces that are at the borrower", which can include other couriers' pieces and earlier loans.
+  Rules 6 and 7 forbid that, and the ticket doesn't lift them. So the list has only the pieces that
+  the courier is traveling with, and may be shorter than a registrar's.
 
 ## Rules that must always hold
 1. No piece is ever in two places at once.
 2. A move or a correction that's refused leaves the history as it was.
 3. Asking where a piece was gives the one stay that contains that instant, or says that none is
-   known. A room's list for that instant agrees.
+   known. A room's list for that instant agrees, though a courier's has only their own pieces.
 4. Recording a move never changes where a piece was before that move.
 5. A recorded move changes only by a registrar's correction, and what that replaced is kept.
 6. Nobody sees anything without signing in, and a courier reaches only the pieces that they're
@@ -19,6 +22,8 @@ None.
 10. A form never removes a recorded move, or changes its time, place, names or note. It changes where
     a piece was only during its new stay in the form's place.
 11. A form is entered for all of its pieces or for none, even if the server stops partway.
+12. A piece on a courier's list was at that borrower at the instant that they asked about.
+13. A registrar gets the same list of a place's contents whether or not they're on a trip.
 
 ## Other rules
 - A move, a correction or a form can't have a time in the future, by the server's clock.
@@ -46,7 +51,11 @@ None.
 - With a million stays, a search takes under a second.
 - Each stay counts as a move, even one that a correction puts right after another in the same place.
 - A trip is for one piece, one borrower and a span of time. During it, its courier can ask where the
-  piece is and record its move to that borrower, and no more. A registrar records its return.
+  piece is, record its move to that borrower and list that borrower's contents, and no more. A
+  registrar records its return.
+- A courier's list has each piece for which they have a trip under way now, even a trip to another
+  borrower. `at` never chooses the trips. So a piece whose trip is over is left out for every `at`,
+  and one whose trip is under way is listed for an earlier loan to that borrower too.
 - A trip is over at `ends_at`, or once its piece has left the borrower, for another place or for
   none known, later than the trip's start. That goes by the history as it stands, so a correction
   or a form can end a trip or reopen it. Two stays at the borrower with no gap between them aren't a
@@ -55,6 +64,8 @@ None.
 - A courier can tell roughly how many stays and trips there are, from their ids.
 - A query's unknown field is refused after a stranger's 401 and a 403 for a route that's for
   registrars, and before anything is looked up. If there are several, the first is named.
+- A courier with no trip under way to a place gets 403 for its contents, whatever is in the query,
+  and even if the place's id isn't a number.
 - A blank filter of `/moves` or `/pieces` is refused, as is a blank `at`. Blank means empty, so a
   space is searched for like any other text. A blank `after` is the first page.
 - A move that's refused as `before_last_move` names the piece's latest stay, whatever its date was.
