@@ -10,6 +10,7 @@ import server/row
 import server/row_ids { Id }
 import server/tables
 import server/verbs
+import ./queries
 
 // In order of rank, since the library knows a role by its number. An admin is a registrar who can
 // also manage other registrars' accounts, and disable or enable other admins.
@@ -128,6 +129,10 @@ pub fn own_trips(caller: http.SignedIn<Text>) -> sql.Rows<Trip> {
     """
 }
 
+fn trips_under_way(caller: http.SignedIn<Text>) -> sql.Rows<Trip> {
+  own_trips(caller).where("starts_at <= {Clock.now()}")
+}
+
 // The courier of the trip in the path, while it's under way. Anyone else gets 404.
 pub check OnTrip { pub readonly trip: Trip }
 
@@ -137,8 +142,7 @@ pub OnTrip is verbs.Caller<Text> {
   checks = ["on_trip"]
 
   fn admit(take by: http.SignedIn<Text>, given: TripInPath, edit tx: Tx) -> OnTrip {
-    under_way = own_trips(by).where("starts_at <= {Clock.now()}")
-    OnTrip { trip: error.found(tx.find<Trip>(under_way, given.id)) }
+    OnTrip { trip: error.found(tx.find<Trip>(trips_under_way(by), given.id)) }
   }
 }
 
@@ -148,3 +152,53 @@ pub fn OnTrip.stays(self) -> sql.Rows<Stays> {
 
 // For the name of the place where their piece is.
 pub fn OnTrip.places(self) -> sql.Rows<Places> { Places.rows().read_only() }
+
+// Someone who may look into the place in the path: a registrar, or a courier with a trip there
+// that's under way. Anyone else gets 403, whatever else is wrong with their request.
+pub check PlaceViewer { place_id: Int, reach: Reach }
+
+type Reach = every_piece | only(List<Int>)
+
+pub data PlaceInPath { id: http.Later<Int>, request: http.Request }
+
+pub PlaceViewer is verbs.Caller<Text> {
+  checks = ["registrar_or_on_trip_there"]
+
+  fn admit(take by: http.MaybeStaff<Text>, given: PlaceInPath, edit tx: Tx) -> PlaceViewer {
+    reach: Reach = if by.staff is not none {
+      :every_piece
+    } else {
+      place_id = given.id.read() catch _ { fail not_allowed() }
+      under_way = trips_under_way(by.caller)
+      trip = tx.one<Int>("select id from {under_way} where place_id = {place_id} limit 1")
+      if trip is none { fail not_allowed() }
+      :only(tx.all<Int>("select piece_id from {under_way}"))
+    }
+
+    queries.check_fields(queries.contents_route, given.request)
+    PlaceViewer { place_id: given.id.read(), reach }
+  }
+}
+
+// In the library's words for a role that's too low.
+fn not_allowed() -> error.Error { error.forbidden("this isn't allowed") }
+
+pub fn PlaceViewer.places(self) -> sql.Rows<Places> {
+  Places.rows().read_only().where("id = {@place_id}")
+}
+
+// A borrower may hold other pieces too, and a courier sees only those that they're traveling with.
+pub fn PlaceViewer.pieces(self) -> sql.Rows<Pieces> {
+  match @reach {
+    :every_piece => Pieces.rows().read_only()
+    :only(ids) => Pieces.rows().read_only().where("id = any({ids})")
+  }
+}
+
+pub fn PlaceViewer.stays(self) -> sql.Rows<Stays> {
+  here = Stays.rows().read_only().where("place_id = {@place_id}")
+  match @reach {
+    :every_piece => here
+    :only(ids) => here.where("piece_id = any({ids})")
+  }
+}

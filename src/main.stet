@@ -54,7 +54,7 @@ spec fn may_have_entry(route: Str, entry: http.Entry) -> Bool {
     "POST /login" | "POST /join" | "GET /healthz" => true
     "POST /logout" | "POST /password" | "GET /trips/:id/location" | "POST /trips/:id/arrival" =>
       entry is :credential
-    "GET /trips" => entry is :maybe_staff
+    "GET /trips" | "GET /places/:id/contents" => entry is :maybe_staff
     else => entry is :staff
   }
 }

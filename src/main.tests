@@ -52,6 +52,7 @@ fn set_up_courier(name: Str) -> Customer {
   _ = courier.get("/trips?after={courier.get("/trips?limit=1").text_at("next")}")
   arrival = json.object().put("at", Clock.now()).put("note", "Crate dented").finish()
   arrived = courier.post("/trips/{trips[0]}/arrival", arrival).int_at("id")
+  expect scenes.pieces_in(courier, borrower, day(-3)) == [piece]
 
   // Correcting the arrival's place lets it be sent again. A move back would end the trips.
   misplaced = json.object().put("id", arrived).put("place_id", room).finish()
@@ -62,7 +63,7 @@ fn set_up_courier(name: Str) -> Customer {
     people: [courier],
     staff: [desk],
     staff_only: [
-      "/accounts/*", "/pieces/*", "/places/*", "/moves", "/forms", "POST /trips",
+      "/accounts/*", "/pieces/*", "/places", "/moves", "/forms", "POST /trips",
       "DELETE /trips/:id",
     ],
     never_changes: [

@@ -22,6 +22,18 @@ fn unknown_field(route: Str, target: Str) -> Text? {
   url.parse_query(try query).first_where(field => not fields_of(route).has(field.name))?.name
 }
 
+pub fn check_fields(route: Str, request: http.Request) {
+  if unknown_field(route, request.target()) is some(field) { fail refusal(field) }
+}
+
+fn refusal(field: Str) -> error.Error {
+  error.with_field(error.bad_request("isn't a known field", code: "unknown_name"), field)
+}
+
+// This route's 403 depends on a courier's trips, which an order can't look up. So its fields are
+// checked by access.PlaceViewer, after that.
+pub const contents_route = "GET /places/:id/contents"
+
 // The library's usual order, with one more refusal after those for who is calling.
 pub data KnownFieldsOnly {}
 
@@ -31,9 +43,9 @@ pub KnownFieldsOnly is http.Order<Text> {
     route = arrived.require_route()
     method = if route.method == "HEAD" { "GET" } else { route.method }
     name = "{method} {arrived.pattern(route)}"
-    if unknown_field(name, arrived.request().target()) is some(field) {
+    if name != contents_route and unknown_field(name, arrived.request().target()) is some(field) {
       arrived.require_caller()
-      fail error.with_field(error.bad_request("isn't a known field", code: "unknown_name"), field)
+      fail refusal(field)
     }
 
     arrived.run(steps, route)

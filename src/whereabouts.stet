@@ -7,7 +7,7 @@ import server/db { Page, Tx }
 import server/db_query { column }
 import server/http
 import server/verbs { Verbs }
-import ./access { Registrar, Stays }
+import ./access { PlaceViewer, Registrar, Stays }
 import ./fields { Instant, Paging }
 import ./history { Stay }
 import ./pieces
@@ -127,7 +127,7 @@ data PieceInPlace is Row {
 PieceInPlace is Json { writes_null = true }
 
 fn list_contents(
-  registrar: Registrar,
+  viewer: PlaceViewer,
   edit tx: Tx,
   id: Int,
   when: When,
@@ -136,12 +136,11 @@ fn list_contents(
   claim if succeeds { containing returned _ }
   claim before containing(_, instant) { instant == (when.at else instant) }
 
-  _ = error.found(tx.find<Place>(access.places(registrar), id))
+  _ = error.found(tx.find<Place>(viewer.places(), id))
   rows: sql.Rows<PieceInPlace> = """
     select piece_id, accession_number, title, stay.id as stay_id, arrived_at, left_at
-    from {containing(access.stays(registrar), when.instant())} stay
-    join {access.pieces(registrar)} piece on piece.id = stay.piece_id
-    where place_id = {id}
+    from {containing(viewer.stays(), when.instant())} stay
+    join {viewer.pieces()} piece on piece.id = stay.piece_id
     """
   tx.page<PieceInPlace>(rows, "piece_id", paging.page())
 }

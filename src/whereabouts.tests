@@ -1,7 +1,7 @@
 import keys { KeyChecks }
 import time
-import server/scenarios
-import ./scenes { day, move, pieces_in, place_at, with_gallery }
+import server/scenarios { Reply, TestClient, anonymous }
+import ./scenes { Gallery, day, move, pieces_in, place_at, with_gallery }
 
 with scenarios
 with Keys, KeyChecks = scenes.fake_keys()
@@ -95,5 +95,181 @@ test "the earliest and latest times that can be written are answered" {
     ] {
       expect g.desk.get("/pieces/{g.piece}/location?at={at}").status() == 400
     }
+  })
+}
+
+// ## A courier's list
+
+const mar_1 = day(61)
+const mar_2 = day(62)
+const mar_3 = day(63)
+
+// Pieces A, B and C are in the vault from January 1. The gallery's borrower is Harbor Museum.
+data Shipment { g: Gallery, a: Int, b: Int, c: Int, lake: Int, cleo: TestClient, cleo_id: Text }
+
+fn with_shipment(scene: fn(Shipment)) {
+  with_gallery(g => {
+    pieces = ["A", "B", "C"].map(number => scenes.add_piece(g.desk, number))
+    for piece in pieces { expect move(g.desk, piece, g.vault, day(1)).status() == 201 }
+    (cleo_id, cleo) = scenes.add_person(g.desk, "cleo", "courier")
+    lake = scenes.add_place(g.desk, "Lake Museum", "loan")
+    scene(Shipment { g, a: pieces[0], b: pieces[1], c: pieces[2], lake, cleo, cleo_id })
+  })
+}
+
+fn Shipment.add_trip(self, courier: Str, piece: Int, to: Int, from: Moment, until: Moment) -> Int {
+  scenes.try_add_trip(Gallery { ..copy @g, piece, borrower: to }, courier, from, until).int_at("id")
+}
+
+// Gives Cleo a trip from March 1 until tomorrow, and returns its id.
+fn Shipment.send(self, piece: Int, to: Int) -> Int {
+  @add_trip(@cleo_id, piece, to, mar_1, Clock.now() + 24h)
+}
+
+fn Shipment.send_all(self) -> List<Int> { [@a, @b, @c].map(piece => @send(piece, @g.borrower)) }
+
+fn Shipment.arrive(self, trip: Int, at: Moment) {
+  body = json.object().put("at", at).finish()
+  expect @cleo.post("/trips/{trip}/arrival", body).status() == 201
+}
+
+fn Shipment.harbor(self) -> Text { "/places/{@g.borrower}/contents" }
+
+fn pieces_on(page: Reply) -> List<Int> { scenes.listed(page, "piece_id") }
+
+test "a courier lists the pieces that have arrived, now or at an instant, as a registrar does" {
+  with_shipment(s => {
+    trips = s.send_all()
+    empty = s.cleo.get(s.harbor())
+    expect empty.status() == 200 and pieces_on(empty) == []
+
+    s.arrive(trips[2], mar_2)
+    s.arrive(trips[0], mar_3)
+    expect pieces_on(s.cleo.get(s.harbor())) == [s.a, s.c]
+    expect s.cleo.get(s.harbor()).body == s.g.desk.get(s.harbor()).body
+
+    expect pieces_in(s.cleo, s.g.borrower, mar_2) == [s.c]
+    expect pieces_in(s.cleo, s.g.borrower, mar_2 - 1us) == []
+    expect pieces_in(s.cleo, s.g.borrower, mar_1) == []
+  })
+}
+
+test "a courier's list has pages, and arrivals that came from a form" {
+  with_shipment(s => {
+    _ = s.send_all()
+    form = """
+      \{"reason":"Loan","accession_numbers":["A","B","C"],"place_id":{s.g.borrower},"at":"{mar_2}"}
+      """
+    expect s.g.desk.post("/forms", form).status() == 201
+
+    first = s.cleo.get("{s.harbor()}?limit=2")
+    expect pieces_on(first) == [s.a, s.b]
+    second = s.cleo.get("{s.harbor()}?limit=2&after={first.text_at("next")}")
+    expect pieces_on(second) == [s.c] and not second.contains("next")
+  })
+}
+
+test "a courier can list no other place, whether or not it exists" {
+  with_shipment(s => {
+    _ = s.send_all()
+    as_for_a_role = s.cleo.get("/places").body
+    for place in ["{s.g.vault}", "{s.lake}", "999", "harbor", "99999999999999999999"] {
+      for query in ["", "at={mar_2}", "at=", "limit=0", "when=now"] {
+        reply = s.cleo.get("/places/{place}/contents?{query}")
+        expect reply.status() == 403 and reply.body == as_for_a_role
+      }
+    }
+
+    expect anonymous().get(s.harbor()).status() == 401
+    for place in ["999", "harbor"] {
+      expect s.g.desk.get("/places/{place}/contents").status() == 404
+      expect s.g.desk.get("/places/{place}/contents?when=now").text_at("code") == "unknown_name"
+    }
+  })
+}
+
+// Each of these trips would let Cleo see her piece, but for one thing.
+type Lapse = not_begun | ended | canceled | returned | anothers
+
+fn Shipment.add_lapsed_trip(self, piece: Int, lapse: Lapse) {
+  (harbor, now) = (@g.borrower, Clock.now())
+  match lapse {
+    :not_begun => _ = @add_trip(@cleo_id, piece, harbor, now + 1h, now + 24h)
+    :ended => _ = @add_trip(@cleo_id, piece, harbor, mar_1, now - 24h)
+    :canceled => expect @g.desk.delete("/trips/{@send(piece, harbor)}").status() == 204
+    :returned => {
+      _ = @send(piece, harbor)
+      expect move(@g.desk, piece, @g.vault, mar_3).status() == 201
+    }
+    :anothers => {
+      (carl_id, _) = scenes.add_person(@g.desk, "carl", "courier")
+      _ = @add_trip(carl_id, piece, harbor, mar_1, now + 24h)
+    }
+  }
+}
+
+test "only a trip that's under way opens a borrower's list, or puts its piece on it" {
+  lapse = each(Lapse.all)
+  with_shipment(s => {
+    for piece in [s.a, s.b, s.c] { _ = move(s.g.desk, piece, s.g.borrower, mar_2) }
+    s.add_lapsed_trip(s.a, lapse)
+    paths = [s.harbor(), "{s.harbor()}?at={mar_2}"]
+    for path in paths { expect s.cleo.get(path).status() == 403 }
+
+    // C has no trip at all, and not even a `next` shows that it's there.
+    _ = s.send(s.b, s.g.borrower)
+    for path in paths { expect pieces_on(s.cleo.get(path)) == [s.b] }
+    page = s.cleo.get("{s.harbor()}?at={mar_2}&limit=1")
+    expect pieces_on(page) == [s.b] and not page.contains("next")
+  })
+}
+
+test "a courier with trips to two borrowers gets each one's pieces" {
+  with_shipment(s => {
+    trips = [s.send(s.a, s.g.borrower), s.send(s.b, s.g.borrower), s.send(s.c, s.lake)]
+    for trip in trips { s.arrive(trip, mar_2) }
+    expect pieces_on(s.cleo.get(s.harbor())) == [s.a, s.b]
+    expect pieces_on(s.cleo.get("/places/{s.lake}/contents")) == [s.c]
+  })
+}
+
+test "a courier's piece is listed once, whichever trip it's on and whenever it came" {
+  with_shipment(s => {
+    _ = move(s.g.desk, s.a, s.g.borrower, day(10))
+    _ = move(s.g.desk, s.a, s.g.vault, day(20))
+    _ = s.send(s.a, s.g.borrower)
+    s.arrive(s.send(s.a, s.g.borrower), mar_2)
+    _ = s.send(s.b, s.lake)
+    _ = move(s.g.desk, s.b, s.g.borrower, mar_2)
+
+    expect pieces_on(s.cleo.get(s.harbor())) == [s.a, s.b]
+    expect pieces_in(s.cleo, s.g.borrower, day(10)) == [s.a]
+    expect pieces_in(s.cleo, s.g.borrower, day(20)) == []
+  })
+}
+
+test "a courier's query is checked, and the registrars' other routes stay closed" {
+  with_shipment(s => {
+    _ = s.send_all()
+    blank = s.cleo.get("{s.harbor()}?at=")
+    expect blank.status() == 400 and blank.text_at("field") == "at"
+    unknown = s.cleo.get("{s.harbor()}?when=now")
+    expect unknown.status() == 400 and unknown.text_at("code") == "unknown_name"
+    expect s.cleo.call("HEAD", "{s.harbor()}?when=now", "").status() == 400
+
+    for path in ["/places", "/moves", "/pieces/{s.a}/stays"] {
+      expect s.cleo.get(path).status() == 403
+    }
+  })
+}
+
+test "a registrar who's on a trip still lists every piece in every place" {
+  with_shipment(s => {
+    (rita_id, rita) = scenes.add_person(s.g.desk, "rita", "registrar")
+    _ = s.add_trip(rita_id, s.a, s.g.borrower, mar_1, Clock.now() + 24h)
+    for piece in [s.a, s.b] { _ = move(s.g.desk, piece, s.g.borrower, mar_2) }
+    expect pieces_in(rita, s.g.borrower, mar_2) == [s.a, s.b]
+    expect pieces_in(rita, s.g.vault, mar_2) == [s.c]
+    expect rita.get("/places/999/contents").status() == 404
   })
 }
