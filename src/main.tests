@@ -52,7 +52,12 @@ fn set_up_courier(name: Str) -> Customer {
   _ = courier.get("/trips?after={courier.get("/trips?limit=1").text_at("next")}")
   arrival = json.object().put("at", Clock.now()).put("note", "Crate dented").finish()
   arrived = courier.post("/trips/{trips[0]}/arrival", arrival).int_at("id")
+
+  // The borrower also holds a piece that no courier is traveling with.
+  _ = move(desk, scenes.add_piece(desk, "Earlier loan of {name}"), borrower, day(-9))
   expect scenes.pieces_in(courier, borrower, day(-3)) == [piece]
+  contents = "/places/{borrower}/contents?at={day(-3)}&limit=1"
+  _ = courier.get("{contents}&after={desk.get(contents).text_at("next")}")
 
   // Correcting the arrival's place lets it be sent again. A move back would end the trips.
   misplaced = json.object().put("id", arrived).put("place_id", room).finish()
@@ -75,6 +80,7 @@ fn set_up_courier(name: Str) -> Customer {
       ([courier], "select note from stay where note like 'Note of %'"),
       ([courier], "select moved_by from stay where moved_by like 'Porter of %'"),
       ([courier], "select reason from correction"),
+      ([courier], "select accession_number from piece where accession_number like 'Earlier %'"),
     ],
   }
 }
@@ -122,6 +128,10 @@ test "a courier can't tell where a piece is unless they're traveling with it now
       () => move(g.desk, other, g.vault, day(2)),
       () => move(g.desk, other, g.borrower, day(3)),
     )
+
+    for query in ["", "at={day(4)}", "limit=1"] {
+      expect cleo.get("/places/{g.borrower}/contents?{query}").status() == 200
+    }
 
     for trip in 1..=3 {
       _ = cleo.get("/trips/{trip}/location")

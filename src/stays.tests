@@ -433,7 +433,20 @@ fn World.expect_same_on(self, model: Model, date: Moment) {
     })
 
     expect @every_item<Present>("/places/{room}/contents", "at={date}") == expected
+    if room == @rooms[3] { @expect_courier_list(model, date, expected) }
   }
+}
+
+// Of all that was at the borrower, the courier gets their own piece, until their trip is over.
+fn World.expect_courier_list(self, model: Model, date: Moment, present: [Present]) {
+  reply = @courier.get("/places/{@rooms[3]}/contents?at={date}")
+  if @is_trip_over(model) {
+    expect reply.status() == 403
+    return
+  }
+
+  expect json.decode<Listed<Present>>(reply.body)
+    == Listed { items: present.filter(item => item.piece_id == @pieces[1]) }
 }
 
 data Found is Json {

@@ -192,7 +192,7 @@ test "in every history, a courier has the trip exactly until the piece leaves th
   with_gallery(g => {
     (id, cleo) = add_person(g.desk, "cleo", "courier")
     places = [0, g.vault, g.borrower, scenes.add_place(g.desk, "Hill Museum", "loan")]
-    var under_way = List<Int>()
+    var under_way = List<Int>(), listed_on = List.filled(4, List<Int>())
     for n in 0..16 {
       days = [first_two[0], first_two[1], Whereabouts.all[n / 4], Whereabouts.all[n % 4]]
       lent = Gallery { ..copy g, piece: scenes.add_piece(g.desk, "2001.{n}") }
@@ -212,6 +212,10 @@ test "in every history, a courier has the trip exactly until the piece leaves th
         expect_no_access(cleo, trip)
       } else {
         under_way.push(trip)
+        for at, where_it_was in days {
+          if where_it_was is :borrower { listed_on[at].push(lent.piece) }
+        }
+
         expect cleo.get("/trips/{trip}/location").status() == 200
         expect arrive(cleo, trip, day(9)).status() == if days[3] is :borrower { 409 } else { 201 }
       }
@@ -219,6 +223,10 @@ test "in every history, a courier has the trip exactly until the piece leaves th
 
     expect scenes.listed(cleo.get("/trips"), "id") == under_way
     expect g.desk.get("/trips").int_at("items.size") == 16
+    for at, pieces in listed_on {
+      reply = cleo.get("/places/{g.borrower}/contents?at={day(at + 1)}")
+      expect scenes.listed(reply, "piece_id") == pieces
+    }
   })
 }
 

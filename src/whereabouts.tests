@@ -1,4 +1,5 @@
 import keys { KeyChecks }
+import tasks
 import time
 import server/scenarios { Reply, TestClient, anonymous }
 import ./scenes { Gallery, day, move, pieces_in, place_at, with_gallery }
@@ -271,5 +272,23 @@ test "a registrar who's on a trip still lists every piece in every place" {
     expect pieces_in(rita, s.g.borrower, mar_2) == [s.a, s.b]
     expect pieces_in(rita, s.g.vault, mar_2) == [s.c]
     expect rita.get("/places/999/contents").status() == 404
+  })
+}
+
+test "a courier who lists a borrower just as a piece leaves isn't shown that it left" {
+  has_another_trip = each(false, true)
+  with_shipment(s => {
+    s.arrive(s.send(s.a, s.g.borrower), mar_2)
+    if has_another_trip { _ = s.send(s.b, s.g.borrower) }
+    path = "{s.harbor()}?at={mar_2}"
+    before = s.cleo.get(path)
+    replies = simulate(only: [], () => tasks.map_index(2, i => {
+      if i == 0 { s.cleo.get(path) } else { move(s.g.desk, s.a, s.g.vault, mar_3) }
+    }))
+
+    after = s.cleo.get(path)
+    expect pieces_on(before) == [s.a] and replies[1].status() == 201
+    expect if has_another_trip { pieces_on(after) == [] } else { after.status() == 403 }
+    expect replies[0].body == before.body or replies[0].body == after.body
   })
 }
