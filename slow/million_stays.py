@@ -1,7 +1,7 @@
 #!/usr/bin/env python3
-# Checks that searches of a million stays take under a second, and a form for 200 of their pieces
-# under three. Loading them takes some minutes, so the gate doesn't run this. It needs psql, and an
-# empty database in DATABASE_URL:
+# Checks that searches of a million stays and a courier's list take under a second, and a form for
+# 200 of their pieces under three. Loading them takes some minutes, so the gate doesn't run this. It
+# needs psql, and an empty database in DATABASE_URL:
 #
 #     stet build && DATA=$(mktemp -d) kit/bin/with-database slow/million_stays.py
 import json
@@ -66,7 +66,13 @@ SEARCHES = [
 def call(path, body=None, token=None):
     headers = {"Authorization": f"Bearer {token}"} if token else {}
     data = body and json.dumps(body).encode()
-    return json.load(urlopen(Request(f"http://127.0.0.1:{PORT}{path}", data, headers), timeout=60))
+    reply = urlopen(Request(f"http://127.0.0.1:{PORT}{path}", data, headers), timeout=60)
+    return json.loads(reply.read() or "null")
+
+
+def run_sql(statements):
+    psql = ["psql", "-q", "-v", "ON_ERROR_STOP=1", os.environ["DATABASE_URL"]]
+    subprocess.run(psql, input=statements.encode(), check=True)
 
 
 def log_in(server):
@@ -78,11 +84,11 @@ def log_in(server):
     raise AssertionError("the server didn't start")
 
 
-def timed(search, token):
+def timed(search, token, path="/moves"):
     began = time.monotonic()
-    page = call(f"/moves?{urlencode(search)}", token=token)
+    page = call(f"{path}?{urlencode(search)}", token=token)
     seconds = time.monotonic() - began
-    print(f"{seconds:.3f} s  {str(search)[:70]}")
+    print(f"{seconds:.3f} s  {path} {str(search)[:70]}")
     assert seconds < 1
     return page
 
@@ -102,18 +108,37 @@ def timed_form(token):
     assert seconds < 3
 
 
+def timed_shipment(count, token):
+    """A courier has a trip for each of the last `count` pieces, which were all there on this day."""
+    account = call("/accounts", {"name": f"courier{count}", "role": "courier"}, token)
+    call("/join", {"code": account["code"], "password": PASSWORD})
+    courier = call("/login", {"name": f"courier{count}", "password": PASSWORD})["token"]
+    run_sql(f"""
+        insert into trip (courier_id, piece_id, place_id, starts_at, ends_at)
+        select '{account["id"]}', id, {BUSY}, now() - interval '1 day', now() + interval '1 day'
+        from piece order by id desc limit {count};
+        analyze trip""")
+
+    print(f"A courier with {count} trips, and then a registrar:")
+    path, when = f"/places/{BUSY}/contents", {"at": "2013-05-31T00:00:00Z"}
+    listed = [item["piece_id"] for item in timed(when, courier, path)["items"]]
+    assert listed == list(range(20_001 - count, 20_001))[:200], listed
+    assert len(timed(when, token, path)["items"]) == 200
+
+
 settings = {"PORT": PORT, "ADMIN_NAME": "admin", "ADMIN_PASSWORD": PASSWORD}
 server = subprocess.Popen([os.environ.get("PROGRAM", "tmp/main")], env={**os.environ, **settings})
 try:
     token = log_in(server)
-    psql = ["psql", "-q", "-v", "ON_ERROR_STOP=1", os.environ["DATABASE_URL"]]
-    subprocess.run(psql, input=RECORDS.encode(), check=True)
+    run_sql(RECORDS)
     for search, count in SEARCHES:
         page = timed(search, token)
         assert len(page["items"]) == count, len(page["items"])
         if page.get("next"):
             timed({**search, "after": page["next"]}, token)
     timed_form(token)
+    for count in (30, 2_000, 20_000):
+        timed_shipment(count, token)
 finally:
     server.kill()
     server.wait()

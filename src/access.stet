@@ -116,6 +116,9 @@ pub fn described_trips(_: Registrar) -> sql.Rows<Trip> { every_trip() }
 // Returns the caller's trips that are under way or still to come. A trip is over at `ends_at`, or
 // once its piece has left the borrower since it began. A correction can split a stay there in two,
 // and the piece hasn't left in between.
+//
+// `offset 0` has Postgres look at each trip's own stays. Given thousands of trips, it would
+// otherwise compare each with every piece's.
 pub fn own_trips(caller: http.SignedIn<Text>) -> sql.Rows<Trip> {
   """
     select * from {every_trip()} trip
@@ -125,7 +128,8 @@ pub fn own_trips(caller: http.SignedIn<Text>) -> sql.Rows<Trip> {
         and loan.left_at > trip.starts_at and not exists (
           select from {Stays.rows()} next
           where next.piece_id = loan.piece_id and next.place_id = loan.place_id
-            and next.arrived_at = loan.left_at))
+            and next.arrived_at = loan.left_at)
+      offset 0)
     """
 }
 
