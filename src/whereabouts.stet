@@ -141,6 +141,7 @@ fn list_contents(
     select piece_id, accession_number, title, stay.id as stay_id, arrived_at, left_at
     from {containing(viewer.stays(), when.instant())} stay
     join {viewer.pieces()} piece on piece.id = stay.piece_id
+    where place_id = {id}
     """
   tx.page<PieceInPlace>(rows, "piece_id", paging.page())
 }
