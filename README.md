@@ -68,6 +68,7 @@ A form that doesn't fit gets 409 `form_refused`. Its `pieces` has the `accession
 | `GET /trips` | | Their own trips that aren't over. A trip ends early if its piece leaves the borrower |
 | `GET /trips/:id/location` | | Where the piece is now |
 | `POST /trips/:id/arrival` | `at?`, `note?` | Records the move to the borrower |
+| `GET /places/:id/contents` | `at?` | For the borrower of a trip of theirs that's under way, the pieces that were there, of those that they're traveling with now. It has a registrar's fields, order and pages. Any other place gets 403 |
 
 | For everyone | Takes | Does |
 |-|-|-|
@@ -105,7 +106,7 @@ Of requests:
 - A move, a courier's arrival or a stay that a correction adds has the place, times, mover and note that were sent, and the caller's name. An amendment changes only the fields that it gives, and never `recorded_by`.
 - The form that each history is given is the one that was sent. Its records are handed over with its reason and the caller's name, and a reply that says it was entered has as many corrections as it has pieces.
 - The condition that finds an instant's stay is true of a stay exactly when it contains that instant. A piece's location and a room's contents both use it, for the instant that was asked about (rule 3).
-- Every route is declared for registrars alone, apart from signing in and out, joining, changing a password, the health check and the three for couriers. Only signing in, joining and the health check are open to strangers (rule 6).
+- Every route is declared for registrars alone, apart from signing in and out, joining, changing a password, the health check and the four that couriers may use. Only signing in, joining and the health check are open to strangers (rule 6).
 - An arrival moves only the trip's piece, to its borrower, and isn't dated before the trip (rule 6).
 
 The compiler also checks that only moves, arrivals, corrections and forms reach the code that changes a history, and that no function writes to the database unless src/main.stet lists it. The libraries' own writes, such as to accounts, aren't counted, nor is the trigger that indexes moves by place.
@@ -120,10 +121,11 @@ A proof can't see what SQL does, and trusts the libraries. So these are only tes
 - The SQL that the condition on an instant becomes, and the rest of each query: choosing the piece or the room, and what the reply shows. Searches, their index of places, and lists aren't proved at all.
 - Signing in, roles and accounts, including that an admin always remains (rule 9).
 - Whether a courier is on a trip, including that it's over once the piece has left the borrower (rule 7).
-- That nothing else in a reply tells a courier where another piece is, or where theirs was before. They can tell roughly how many stays and trips there are, since ids are counted across all pieces.
+- Which borrowers a courier may list, that their list has only their own pieces and that borrower's stays (rules 6, 7 and 12), and that a registrar's list doesn't depend on their trips (rule 13).
+- That nothing else in a reply tells a courier where another piece is, or where theirs was before, apart from its stays at a borrower that they may list. They can tell roughly how many stays and trips there are, since ids are counted across all pieces.
 
 ### Checked as it runs
 Postgres checks at every commit that no stays overlap, and that no correction's record is changed or deleted. That covers other programs' writes too. Nothing stops another program from changing a stay without a record.
 
 ### The tests
-They compare every field of two pieces' stays, corrections, rooms and searches with a day-by-day calendar, as three people change them. They try a form for every span of a week. They ask about each microsecond around a move. They try every route as a courier, and compare what one is sent with and without a secret. They check a courier's access in every history of four days, send every route every query field, and search for every cased letter. They also inject crashes and lost replies, race desks, couriers and admins against each other, race two real servers, and kill one during a form of 200 pieces. slow/million_stays.py, which the gate doesn't run, times searches and a form among a million stays.
+They compare every field of two pieces' stays, corrections, rooms and searches, and a courier's list, with a day-by-day calendar, as three people change them. They try a form for every span of a week. They ask about each microsecond around a move. They try every route as a courier, and compare what one is sent with and without a secret. They check a courier's access and list in every history of four days, send every route every query field, and search for every cased letter. They also inject crashes and lost replies, race desks, couriers and admins against each other, race two real servers, and kill one during a form of 200 pieces. slow/million_stays.py, which the gate doesn't run, times searches, a form and couriers' lists among a million stays.
