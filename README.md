@@ -90,23 +90,23 @@ The rules' numbers are those in NOTES.md.
 ### Proved
 Of a piece's history, once it's loaded:
 - If the piece was never in two places at once, no move, correction or form makes it so (rule 1).
-- The history takes a correction exactly when its result has no overlapping stays, and none that lasts no time. That changes just the stays that it names.
-- It takes a move exactly when that's later than all that's recorded, and isn't to where the piece already is.
-- A move or a correction that it refuses leaves it as it was (rule 2).
+- A correction is accepted exactly when it leaves no stays overlapping, and none that ends as it begins or earlier. It changes just the stays that it names.
+- A move is accepted exactly when it's after the piece's last arrival, isn't before its last departure, and isn't to where it already is.
+- A refused move or correction leaves the history as it was (rule 2).
 - A move never changes where the piece was before that instant (rule 4). It ends the open stay, and changes nothing else in any earlier one, including its note and its names (rule 5).
-- A move adds one stay, which is the one in its reply.
-- Any other change to a recorded stay is a correction. Its record is handed over to be saved, with every field of each stay that it names, before and after (rule 5).
+- A move adds exactly one stay.
+- Any other change to a recorded stay is a correction. A record is made of it, with every field of each stay that it names, before and after (rule 5). That this record is then passed on to be saved is proved for `POST /pieces/:id/corrections`, and only tested for a form.
 - A form never removes a move, or changes its time, place, names or note (rule 10). Each stay that it adds has the form's names and note.
 
 Of a form and one piece's history, if the piece was never in two places at once:
-- It's refused exactly when `already_there`, `crosses_move` or `not_from_there` applies, with the first that does, and then changes nothing.
-- Otherwise it adds a stay in its place, from `at` to `until`, or without that, to the piece's next arrival or leaving. At every other instant, the piece is where it was before, or still nowhere known (rule 10).
+- The form is refused exactly when `already_there`, `crosses_move` or `not_from_there` applies, with the first that does, and then changes nothing.
+- Otherwise it adds a stay in its place, from `at` to `until`, or without that, to the piece's next arrival or departure. At every other instant, the piece is where it was before, or still nowhere known (rule 10).
 
 Of requests:
 - A move, a courier's arrival or a stay that a correction adds has the place, times, mover and note that were sent, and the caller's name. An amendment changes only the fields that it gives, and never `recorded_by`.
-- The form that each history is given is the one that was sent. Its records are handed over with its reason and the caller's name, and a reply that says it was entered has as many corrections as it has pieces.
-- The condition that finds an instant's stay is true of a stay exactly when it contains that instant. A piece's location and a room's contents both use it, for the instant that was asked about (rule 3).
-- Every route is declared for registrars alone, apart from signing in and out, joining, changing a password, the health check and the four that couriers may use. Only signing in, joining and the health check are open to strangers (rule 6).
+- A form is applied as it was sent, and its corrections are given its reason and the caller's name. If the reply says that it was entered, there are as many corrections as pieces.
+- Asking for a piece's location or a room's contents builds a filter that matches exactly the stays which contain the instant asked about. That the answer comes from those stays is only tested (rule 3).
+- Every route is declared for registrars alone, apart from signing in and out, joining, changing a password, the health check and the four that couriers may use. Only signing in, joining and the health check are open to strangers. Who counts as a registrar is only tested (rule 6).
 - An arrival moves only the trip's piece, to its borrower, and isn't dated before the trip (rule 6).
 
 The compiler also checks that only moves, arrivals, corrections and forms reach the code that changes a history, and that no function writes to the database unless src/main.stet lists it. The libraries' own writes, such as to accounts, aren't counted, nor is the trigger that indexes moves by place.
@@ -116,9 +116,10 @@ A proof can't see what SQL does, and trusts the libraries. So these are only tes
 - Reading a request's JSON, looking up the caller's name, taking a missing `at` as now, choosing unused ids, and the checks that come before a change, such as that no time is in the future and no stay is named twice.
 - Refusing a query's unknown fields (rule 8), and blank filters.
 - Locking and loading a history, passing it to the proved code untouched, saving what that leaves, saving a correction's record in the same transaction, and rolling both back after a refusal or a failure.
-- Finding a form's pieces, giving each its own record, the order of its reply, and that it's entered for all of them or none (rule 11).
+- That the reply to a change shows what was saved.
+- Finding a form's pieces, saving each one's own record in full, the order of its reply, and that it's entered for all of them or none (rule 11).
 - That changes which are sent at once take turns.
-- The SQL that the condition on an instant becomes, and the rest of each query: choosing the piece or the room, and what the reply shows. Searches, their index of places, and lists aren't proved at all.
+- The SQL that the filter for an instant becomes, and the rest of each query: choosing the piece or the room, and what the reply shows. Searches, their index of places, and lists aren't proved at all.
 - Signing in, roles and accounts, including that an admin always remains (rule 9).
 - Whether a courier is on a trip, including that it's over once the piece has left the borrower (rule 7).
 - Which borrowers a courier may list, that their list has only their own pieces and that borrower's stays (rules 6, 7 and 12), and that a registrar's list doesn't depend on their trips (rule 13).
