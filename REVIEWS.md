@@ -52,3 +52,58 @@ NOTES.md or README.md allows each of these. I saw each happen, and it could hurt
    smaller correction still worked.
 
 The open question in NOTES.md, on whether a courier should see all that's at a borrower, still stands.
+
+## 2027-01-07, a second look, at ab7efd5
+The code is as it was for the review above, so its bug and its gaps still stand. I looked where it
+didn't, and found one more bug, which does no harm. Nothing put a piece in two places, lost a
+record, or made a change twice.
+
+### What I tried
+All of it was over HTTP, with the built server on Postgres.
+- 240 moves, corrections and forms from four desks, with the database's connection cut 234 times,
+  often at a commit. Each was retried with its key, and was made exactly once. Then a dump and a
+  restore, after which searches agreed and a form could be entered.
+- One key used for another piece, by another person and in a new session. A key after a refusal, a
+  removal, a canceled trip and a piece's return.
+- On two servers, 1,800 moves with no `at`, up to eight at once for one piece, and up to 16 forms at
+  once for different pieces. All succeeded. With eight desks sending forms of 200 pieces, the
+  slowest took 6.6 s. A form for 200 pieces with 400 stays each took 0.6 s.
+- Among a million stays with notes, 504 combinations of a search's filters, and repeats of searches
+  and rooms' lists. Then a million pieces that arrived at one instant, nearly all in one room, with
+  Cyrillic names. The slowest question took 0.6 s.
+- Taking over an invited account by a name that's like it, an admin disabling themselves by another
+  spelling of their id, a courier's name as `ADMIN_NAME`, and very short and long passwords.
+- Odd paths, queries and limits, `HEAD`, times finer than a microsecond, 1582 and the last instant of
+  9999, searches for 500 different letters, and the longest notes made of control characters.
+
+I didn't try a database whose encoding isn't UTF-8, since the development role can't create one.
+
+### Bugs
+1. **A form with a NUL in its text can get 409, and not 400.** Nothing is saved either way.
+   - Input: after README.md's example, `api /forms --json '{"reason": "a\u0000",
+     "accession_numbers": ["1921.4"], "place_id": 1, "at": "2020-01-04T00:00:00Z"}'`.
+   - Right answer: 400. NOTES.md says "A text with a NUL gets 400", and "A form's 400s come before
+     its 409".
+   - What it did: 409 `form_refused`, with `already_there`. A NUL in `note` does the same. The 400
+     comes only once the form fits.
+
+### For the owner to decide
+I saw each of these happen. None breaks a rule, but each could hurt a user.
+1. **Deployed as README.md says, a stranger can keep someone from signing in.** It says to put the
+   server behind TLS and set `HOSTS`, and then all callers count as one. After 31 wrong passwords for
+   `cleo` from one forwarded address, her right one from another got 429, three times of three.
+   With `STET_BEHIND_PROXY=https` she got in. The server's log asks for that, but README.md doesn't.
+2. **Correcting a finished loan can give its courier the piece again.** A piece went to a borrower
+   and came home, which ended the trip before its `ends_at`. A correction then changed that stay to
+   another borrower, and the courier was told that the piece is in the Vault, and since when.
+3. **A day away in the middle of a loan ends the trip.** A form put a piece in the lab for a day,
+   and then back at its borrower. Its courier, who had no other trip, got 403 for the borrower's
+   contents and 404 for the trip, though the piece was there.
+4. **Removing a mistaken move leaves the piece in no known place,** from then until now. The stay
+   before it stays ended, and the reply doesn't show that. The cure is to amend that stay with a
+   `left_at` of null, which README.md doesn't mention.
+5. **A place of the wrong kind can't be mended.** A borrower that was added as a `gallery` can have
+   no trips, and its name can't be used again.
+6. **A restore brings back the sessions that were in the backup.** A token from before the dump still
+   worked, so one that was ended after it would too. `stet doc SQL-OPERATIONS.backups` has the step
+   that ends them, and README.md says nothing about backups.
