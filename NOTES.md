@@ -1,11 +1,5 @@
 # Notes
 
-## Open questions
-- Should a courier see everything that's at a borrower? The ticket for a courier's list says "the
-  pieces that are at the borrower", which can include other couriers' pieces and earlier loans.
-  Rules 6 and 7 forbid that, and the ticket doesn't lift them. So the list has only the pieces that
-  the courier is traveling with, and may be shorter than a registrar's.
-
 ## Rules that must always hold
 1. No piece is ever in two places at once.
 2. A move or a correction that's refused leaves the history as it was.
