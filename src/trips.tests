@@ -247,3 +247,84 @@ test "a courier who calls just as the piece leaves can't move it, or see where i
     expect place_at(g.desk, g.piece, day(31)) == if is_by_correction { none } else { g.vault }
   })
 }
+
+// ## A piece that has come home from any borrower
+
+// Days of 2020.
+const feb_1 = day(32)
+const mar_1 = day(61)
+const mar_2 = day(62)
+const mar_3 = day(63)
+const apr_1 = day(92)
+const apr_2 = day(93)
+const apr_3 = day(94)
+
+// Cleo's trip is trip 1, to Harbor Museum from March 1. The piece is in the vault from January 1,
+// which is stay 1. The scene is also given another borrower, Lake Museum.
+fn with_lake(scene: fn(Gallery, scenarios.TestClient, Int)) {
+  with_gallery(g => {
+    (id, cleo) = add_person(g.desk, "cleo", "courier")
+    _ = move(g.desk, g.piece, g.vault, day(1))
+    expect try_add_trip(g, id, mar_1, Clock.now() + 24h).int_at("id") == 1
+    scene(g, cleo, scenes.add_place(g.desk, "Lake Museum", "loan"))
+  })
+}
+
+fn Gallery.correct(self, body: Str) {
+  expect @desk.post("/pieces/{@piece}/corrections", body).status() == 201
+}
+
+test "coming home from another borrower ends a trip, and undoing that reopens it" {
+  with_lake((g, cleo, lake) => {
+    _ = move(g.desk, g.piece, lake, mar_2)
+    expect cleo.get("/trips/1/location").text_at("place") == "Lake Museum"
+
+    _ = move(g.desk, g.piece, g.hall, apr_1)
+    expect cleo.get("/trips/1/location").status() == 404
+    expect arrive(cleo, 1, apr_2).status() == 404
+    expect cleo.get("/places/{g.borrower}/contents").status() == 403
+    expect cleo.get("/trips").int_at("items.size") == 0
+    expect scenes.listed(g.desk.get("/trips"), "id") == [1]
+    expect place_at(g.desk, g.piece, apr_3) == g.hall
+
+    g.correct(`{"reason":"Wrong piece","remove":[3],"amend":[{"id":2,"left_at":null}]}`)
+    expect cleo.get("/trips/1/location").text_at("place") == "Lake Museum"
+  })
+}
+
+test "correcting a finished loan to another borrower doesn't reopen its trip" {
+  with_lake((g, cleo, lake) => {
+    expect arrive(cleo, 1, mar_2).status() == 201
+    _ = move(g.desk, g.piece, g.vault, apr_1)
+    expect_no_access(cleo, 1)
+
+    g.correct("\{\"reason\":\"Wrong museum\",\"amend\":[\{\"id\":2,\"place_id\":{lake}}]}")
+    expect_no_access(cleo, 1)
+
+    g.correct(`{"reason":"Collected","amend":[{"id":2,"left_at":"2020-03-30T00:00:00Z"}]}`)
+    expect_no_access(cleo, 1)
+  })
+}
+
+test "a courier can bring a piece on from another borrower" {
+  with_lake((g, cleo, lake) => {
+    _ = move(g.desk, g.piece, lake, feb_1)
+    g.correct(`{"reason":"Collected","amend":[{"id":2,"left_at":"2020-03-02T00:00:00Z"}]}`)
+    expect cleo.get("/trips/1/location").body == `{"place":null,"since":null}`
+    expect arrive(cleo, 1, mar_3).status() == 201
+    expect cleo.get("/trips/1/location").text_at("place") == "Harbor Museum"
+  })
+}
+
+test "coming home ends a trip only if the piece left the borrower later than the trip's start" {
+  is_later = each(false, true)
+  with_lake((g, cleo, lake) => {
+    _ = move(g.desk, g.piece, lake, feb_1)
+    _ = move(g.desk, g.piece, g.vault, if is_later { mar_1 + 1us } else { mar_1 })
+    if is_later { return expect_no_access(cleo, 1) }
+
+    expect cleo.get("/trips/1/location").text_at("place") == "Vault"
+    _ = move(g.desk, g.piece, g.hall, mar_2)
+    expect cleo.get("/trips/1/location").text_at("place") == "East Hall"
+  })
+}
