@@ -100,7 +100,8 @@ fn in_order(entries: [Entry]) -> List<Entry> { entries.sorted_by(entry => entry.
 
 // ## Taking each step in both
 
-// The courier, cleo, takes the second piece to the last room, on a trip that begins on day 2.
+// The courier, cleo, takes the second piece to the last room, on a trip that begins on day 2. The
+// last two rooms are borrowers.
 data World {
   desks: List<TestClient>,
   courier: TestClient,
@@ -119,18 +120,22 @@ fn with_world(scene: fn(World)) {
       courier,
       trip: scenes.try_add_trip(lent, id, day(2), Clock.now() + 1h).int_at("id"),
       pieces: [g.piece, lent.piece],
-      rooms: [g.hall, g.vault, g.lab, g.borrower],
+      rooms: [g.hall, g.vault, scenes.add_place(g.desk, "Lake Museum", "loan"), g.borrower],
     })
   })
 }
 
-// It's over if the piece was at the borrower on one day of the trip, and wasn't on the next.
+// It's over if the piece was at its borrower on one day of the trip, and wasn't on the next, or was
+// at either borrower on one day of it, and at home on a later one.
 fn World.is_trip_over(self, model: Model) -> Bool {
-  is_lent = [2, 3, 4, 5, 6].map(n => {
-    entries_on(model.entries, @pieces[1], day(n)).any(entry => entry.place_id == @rooms[3])
+  rooms = [2, 3, 4, 5, 6].map(n => {
+    @rooms.find(try entries_on(model.entries, @pieces[1], day(n)).first()?.place_id)
   })
 
-  [0, 1, 2, 3].any(at => is_lent[at] and not is_lent[at + 1])
+  [0, 1, 2, 3].any(at => {
+    has_left = rooms[at] == 3 and rooms[at + 1] != 3
+    has_left or rooms[at] is some(2 | 3) and rooms[at..].any(later => later is some(0 | 1))
+  })
 }
 
 // The fields of a move, an arrival, an addition or an amendment. One that's none isn't sent.

@@ -185,8 +185,21 @@ test "leaving the borrower ends a trip only if it's later than the trip's start"
 
 type Whereabouts = unknown | home | borrower | other_borrower
 
+// `days` has each day of the trip so far. It's over if the piece has left the trip's borrower, or
+// has been home on any day after one at a borrower, whatever came between.
+fn is_over_after(days: [Whereabouts]) -> Bool {
+  for at in 1..days.size {
+    if days[at - 1] is :borrower and days[at] is not :borrower { return true }
+    if days[at] is :home and days[..at].any(was => was is :borrower | :other_borrower) {
+      return true
+    }
+  }
+
+  false
+}
+
 // Each history is a piece's, and has a stay for each of days 1 to 4 on which its place is known.
-test "in every history, a courier has the trip exactly until the piece leaves the borrower" {
+test "in every history, a trip lasts exactly until the piece leaves its borrower or comes home" {
   set_time_limit(5m)
   first_two = [each(Whereabouts.all), each(Whereabouts.all)]
   with_gallery(g => {
@@ -208,7 +221,7 @@ test "in every history, a courier has the trip exactly until the piece leaves th
       }
 
       // Leaving as day 2 begins isn't later than the trip's start.
-      if [1, 2].any(at => days[at] is :borrower and days[at + 1] is not :borrower) {
+      if is_over_after(days[1..]) {
         expect_no_access(cleo, trip)
       } else {
         under_way.push(trip)
@@ -326,5 +339,48 @@ test "coming home ends a trip only if the piece left the borrower later than the
     expect cleo.get("/trips/1/location").text_at("place") == "Vault"
     _ = move(g.desk, g.piece, g.hall, mar_2)
     expect cleo.get("/trips/1/location").text_at("place") == "East Hall"
+  })
+}
+
+test "home is any place but a borrower, and a later loan doesn't bring the trip back" {
+  home = each(0..3)
+  with_lake((g, cleo, lake) => {
+    _ = move(g.desk, g.piece, lake, mar_2)
+    _ = move(g.desk, g.piece, scenes.add_place(g.desk, "Hill Museum", "loan"), mar_3)
+    expect cleo.get("/trips/1/location").text_at("place") == "Hill Museum"
+
+    homes = [g.hall, g.vault, g.lab]
+    for (place, at) in [(homes[home], apr_1), (lake, apr_2), (g.borrower, apr_3)] {
+      expect move(g.desk, g.piece, place, at).status() == 201
+      expect_no_access(cleo, 1)
+    }
+  })
+}
+
+test "a courier who calls just as the piece comes home can't take it away, or see its room" {
+  set_time_limit(5m)
+  way = each("move", "correction", "form")
+  with_lake((g, cleo, lake) => {
+    _ = move(g.desk, g.piece, lake, mar_2)
+    g.correct(`{"reason":"Collected","amend":[{"id":2,"left_at":"2020-03-30T00:00:00Z"}]}`)
+    correction = """
+      \{"reason":"Home","add":[\{"place_id":{g.hall},"arrived_at":"{apr_1}"}]}
+      """
+    form = """
+      \{"reason":"Home","accession_numbers":["1921.4"],"place_id":{g.hall},
+      "at":"{apr_1}","until":"{apr_3}"}
+      """
+    replies = simulate(only: [], () => tasks.map_index(3, i => match i {
+      0 => arrive(cleo, 1, apr_2)
+      1 => cleo.get("/trips/1/location")
+      _ if way == "correction" => g.desk.post("/pieces/{g.piece}/corrections", correction)
+      _ if way == "form" => g.desk.post("/forms", form)
+      else => move(g.desk, g.piece, g.hall, apr_1)
+    }))
+
+    // If the arrival is first, the piece hadn't come home, and the desk is refused.
+    outcome = (replies[0].status(), replies[2].status(), place_at(g.desk, g.piece, apr_2))
+    expect outcome == (404, 201, some(g.hall)) or outcome == (201, 409, some(g.borrower))
+    expect not replies[1].contains("East Hall")
   })
 }
