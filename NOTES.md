@@ -9,8 +9,8 @@
 5. A recorded move changes only by a registrar's correction, and what that replaced is kept.
 6. Nobody sees anything without signing in, and a courier reaches only the pieces that they're
    traveling with.
-7. Once a piece has left the borrower, that trip's courier can neither see it nor move it, even by
-   an arrival sent at the same moment as the return.
+7. Once a piece has left a trip's borrower, or has come home from any borrower during the trip, that
+   trip lets its courier neither see it nor move it, even by an arrival sent at the same moment.
 8. No request is carried out with a field of its query ignored. The health check is the exception.
 9. There's always an admin who isn't disabled, once the first has been added.
 10. A form never removes a recorded move, or changes its time, place, names or note. It changes where
@@ -51,9 +51,12 @@
   borrower. `at` never chooses the trips. So a piece whose trip is over is left out for every `at`,
   and one whose trip is under way is listed for an earlier loan to that borrower too.
 - A trip is over at `ends_at`, or once its piece has left the borrower, for another place or for
-  none known, later than the trip's start. That goes by the history as it stands, so a correction
-  or a form can end a trip or reopen it. Two stays at the borrower with no gap between them aren't a
-  leaving.
+  none known, later than the trip's start. Two stays at the borrower with no gap between them aren't
+  a leaving.
+- A trip is also over once its piece has come home: it left any borrower later than the trip's start,
+  and its next stay, even across a gap, isn't at a borrower. Leaving another borrower for a borrower,
+  or with no later stay, ends nothing.
+- A trip's end goes by the history as it stands, so a correction or a form can end it or reopen it.
 - A courier can't date an arrival before the start of their trip. A registrar can be a courier too.
 - A courier can tell roughly how many stays and trips there are, from their ids.
 - A query's unknown field is refused after a stranger's 401 and a 403 for a route that's for

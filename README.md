@@ -65,10 +65,12 @@ A form that doesn't fit gets 409 `form_refused`. Its `pieces` has the `accession
 
 | For couriers | Takes | Does |
 |-|-|-|
-| `GET /trips` | | Their own trips that aren't over. A trip ends early if its piece leaves the borrower |
+| `GET /trips` | | Their own trips that aren't over |
 | `GET /trips/:id/location` | | Where the piece is now |
 | `POST /trips/:id/arrival` | `at?`, `note?` | Records the move to the borrower |
 | `GET /places/:id/contents` | `at?` | For the borrower of a trip of theirs that's under way, the pieces that were there, of those that they're traveling with now. It has a registrar's fields, order and pages. Any other place gets 403 |
+
+A trip ends early if its piece leaves the trip's borrower, or comes home from any borrower. Home is any place that isn't a borrower. So a piece that stops at home between borrowers needs a new trip. If a loan is called off, cancel its trip, or the courier can still see and move the piece until `ends_at`.
 
 | For everyone | Takes | Does |
 |-|-|-|
@@ -121,7 +123,7 @@ A proof can't see what SQL does, and trusts the libraries. So these are only tes
 - That changes which are sent at once take turns.
 - The SQL that the filter for an instant becomes, and the rest of each query: choosing the piece or the room, and what the reply shows. Searches, their index of places, and lists aren't proved at all.
 - Signing in, roles and accounts, including that an admin always remains (rule 9).
-- Whether a courier is on a trip, including that it's over once the piece has left the borrower (rule 7).
+- Whether a courier is on a trip, including that it's over once the piece has left its borrower or come home from any (rule 7).
 - Which borrowers a courier may list, that their list has only their own pieces and that borrower's stays (rules 6, 7 and 12), and that a registrar's list doesn't depend on their trips (rule 13).
 - That nothing else in a reply tells a courier where another piece is, or where theirs was before, apart from its stays at a borrower that they may list. They can tell roughly how many stays and trips there are, since ids are counted across all pieces.
 

@@ -108,22 +108,35 @@ def timed_form(token):
     assert seconds < 3
 
 
-def timed_shipment(count, token):
-    """A courier has a trip for each of the last `count` pieces, which were all there on this day."""
-    account = call("/accounts", {"name": f"courier{count}", "role": "courier"}, token)
+def add_courier(count, place, starts_at, token):
+    """Returns the token of a new courier, who has a trip for each of the last `count` pieces."""
+    name = f"courier{count}to{place}"
+    account = call("/accounts", {"name": name, "role": "courier"}, token)
     call("/join", {"code": account["code"], "password": PASSWORD})
-    courier = call("/login", {"name": f"courier{count}", "password": PASSWORD})["token"]
     run_sql(f"""
         insert into trip (courier_id, piece_id, place_id, starts_at, ends_at)
-        select '{account["id"]}', id, {BUSY}, now() - interval '1 day', now() + interval '1 day'
+        select '{account["id"]}', id, {place}, '{starts_at}', now() + interval '1 day'
         from piece order by id desc limit {count};
         analyze trip""")
+    return call("/login", {"name": name, "password": PASSWORD})["token"]
 
+
+def timed_shipment(count, token):
+    """A courier's pieces were all there on this day."""
+    courier = add_courier(count, BUSY, "yesterday", token)
     print(f"A courier with {count} trips, and then a registrar:")
     path, when = f"/places/{BUSY}/contents", {"at": "2013-05-31T00:00:00Z"}
     listed = [item["piece_id"] for item in timed(when, courier, path)["items"]]
     assert listed == list(range(20_001 - count, 20_001))[:200], listed
     assert len(timed(when, token, path)["items"]) == 200
+
+
+def timed_tour(count, token):
+    """A courier's pieces have each left several other borrowers, and none has come home."""
+    courier = add_courier(count, RARE, "2013-01-01Z", token)
+    print(f"A courier with {count} pieces on tour:")
+    assert len(timed({}, courier, "/trips")["items"]) == min(count, 200)
+    assert timed({}, courier, f"/places/{RARE}/contents")["items"] == []
 
 
 settings = {"PORT": PORT, "ADMIN_NAME": "admin", "ADMIN_PASSWORD": PASSWORD}
@@ -139,6 +152,9 @@ try:
     timed_form(token)
     for count in (30, 2_000, 20_000):
         timed_shipment(count, token)
+    run_sql(f"update place set kind = 'loan' where id <> {INTAKE}; analyze place")
+    for count in (30, 2_000, 20_000):
+        timed_tour(count, token)
 finally:
     server.kill()
     server.wait()

@@ -114,21 +114,28 @@ fn every_trip() -> sql.Rows<Trip> {
 pub fn described_trips(_: Registrar) -> sql.Rows<Trip> { every_trip() }
 
 // Returns the caller's trips that are under way or still to come. A trip is over at `ends_at`, or
-// once its piece has left the borrower since it began. A correction can split a stay there in two,
-// and the piece hasn't left in between.
+// once one of its piece's stays at a borrower has ended since it began, in either of these ways:
+// - The piece came home. Its next stay, even across a gap, isn't at a borrower.
+// - It left the trip's own borrower. A correction can split a stay there in two, and the piece
+//   hasn't left in between.
 //
 // `offset 0` has Postgres look at each trip's own stays. Given thousands of trips, it would
 // otherwise compare each with every piece's.
 pub fn own_trips(caller: http.SignedIn<Text>) -> sql.Rows<Trip> {
+  borrowers = Places.rows().read_only().where("kind = 'loan'")
   """
     select * from {every_trip()} trip
     where courier_id = {caller.id} and ends_at > {Clock.now()} and not exists (
       select from {Stays.rows()} loan
-      where loan.piece_id = trip.piece_id and loan.place_id = trip.place_id
-        and loan.left_at > trip.starts_at and not exists (
-          select from {Stays.rows()} next
-          where next.piece_id = loan.piece_id and next.place_id = loan.place_id
-            and next.arrived_at = loan.left_at)
+      left join lateral (
+        select place_id, arrived_at from {Stays.rows()} later
+        where later.piece_id = loan.piece_id and later.arrived_at >= loan.left_at
+        order by later.arrived_at limit 1) next on true
+      where loan.piece_id = trip.piece_id and loan.left_at > trip.starts_at and (
+        loan.place_id in (select id from {borrowers})
+          and next.place_id not in (select id from {borrowers})
+        or loan.place_id = trip.place_id
+          and (next.place_id, next.arrived_at) is distinct from (loan.place_id, loan.left_at))
       offset 0)
     """
 }
