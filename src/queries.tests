@@ -146,3 +146,39 @@ test "a filter that's only a space isn't blank" {
     }
   })
 }
+
+// ## A body for a route that takes none
+
+test "a question in a body is refused, after the caller and the query are checked" {
+  with_gallery(g => {
+    (_, cleo) = scenes.add_person(g.desk, "cleo", "courier")
+    question = `{"at": "2020-02-01T00:00:00Z"}`
+    for path in ["/pieces/{g.piece}/location", "/places/{g.vault}/contents"] {
+      expect_unknown(g.desk.call("GET", path, question), "at")
+      expect anonymous().call("GET", path, question).status() == 401
+      expect cleo.call("GET", path, question).status() == 403
+      expect_unknown(g.desk.call("GET", "{path}?when=now", question), "when")
+      for (body, status) in [("[]", 400), ("at=now", 400), (`{}`, 200)] {
+        expect g.desk.call("GET", path, body).status() == status
+      }
+    }
+
+    expect anonymous().call("GET", "/healthz", `{"x": 1}`).status() == 200
+  })
+}
+
+test "a change with a field that it doesn't take isn't made" {
+  with_gallery(g => {
+    (id, cleo) = scenes.add_person(g.desk, "cleo", "courier")
+    trip = scenes.try_add_trip(g, id, day(61), Clock.now() + 24h).int_at("id")
+    expect_unknown(g.desk.call("DELETE", "/trips/{trip}", `{"dry_run": true}`), "dry_run")
+    for action in ["disable", "reset"] {
+      expect_unknown(g.desk.post("/accounts/{id}/{action}", `{"x": 1}`), "x")
+    }
+
+    expect_unknown(cleo.post("/logout", `{"everywhere": true}`), "everywhere")
+    expect scenes.listed(cleo.get("/trips"), "id") == [trip]
+    expect cleo.post("/logout", `{}`).status() == 204
+    expect g.desk.post("/logout", "").status() == 204
+  })
+}
