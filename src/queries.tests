@@ -84,13 +84,20 @@ test "every route reads each field of its query, or refuses it" {
 
 test "a stranger or a courier who may not use a route is told that first" {
   with_gallery(g => {
-    (_, cleo) = scenes.add_person(g.desk, "cleo", "courier")
+    (id, cleo) = scenes.add_person(g.desk, "cleo", "courier")
+    expect cleo.post("/trips/1/arrival?date=1", "").status() == 400
+    expect cleo.get("/trips/1/location?date=1").status() == 400
+    expect cleo.call("GET", "/trips/1/location", `{"date":1}`).status() == 400
+
+    _ = scenes.try_add_trip(g, id, day(1), Clock.now() + 24h)
     for (method, path, _) in routes {
       for client in [anonymous(), cleo] {
         if path == "/logout" and client.name == "cleo" { continue }
         usual = client.call(method, path, "").status()
-        expect client.call(method, "{path}?date=1", "").status()
-          == if usual is 401 | 403 { usual } else { 400 }
+        for (query, body) in [("?date=1", ""), ("", `{"date":1}`), ("", "[]")] {
+          expect client.call(method, "{path}{query}", body).status()
+            == if usual is 401 | 403 { usual } else { 400 }
+        }
       }
     }
   })
@@ -180,5 +187,87 @@ test "a change with a field that it doesn't take isn't made" {
     expect scenes.listed(cleo.get("/trips"), "id") == [trip]
     expect cleo.post("/logout", `{}`).status() == 204
     expect g.desk.post("/logout", "").status() == 204
+  })
+}
+
+// The fields that README.md gives each route's body.
+fn body_fields(method: Str, path: Str) -> Str {
+  match "{method} {path}" {
+    "POST /login" => "name password"
+    "POST /join" => "code password"
+    "POST /password" => "old_password new_password"
+    "POST /accounts" => "name role"
+    "POST /places" => "name kind"
+    "POST /pieces" => "accession_number title"
+    "POST /pieces/1/moves" => "place_id at moved_by note"
+    "POST /pieces/1/corrections" => "reason amend add remove"
+    "POST /forms" => "reason accession_numbers place_id at until from_place_id moved_by note"
+    "POST /trips" => "courier_id piece_id place_id starts_at ends_at"
+    "POST /trips/1/arrival" => "at note"
+    else => ""
+  }
+}
+
+// The desk is the courier of trip 1, so it can use every route.
+fn with_every_route(scene: fn(scenarios.TestClient)) {
+  with_gallery(g => {
+    id = g.desk.get("/accounts").text_at("items.0.id")
+    expect scenes.try_add_trip(g, id, day(1), Clock.now() + 24h).int_at("id") == 1
+    scene(g.desk)
+  })
+}
+
+// No field can be `true`, so one that's read is refused too.
+test "every route reads each field of its body, or refuses it" {
+  set_time_limit(5m)
+  known = routes.flat_map(route => body_fields(route.0, route.1).words().map(name => Text(name)))
+  with_every_route(desk => {
+    for (method, path, _) in routes {
+      for name in Set.of(known + ["limit", "id"]) {
+        reply = desk.call(method, path, json.object().put(name, true).finish())
+        expect reply.status() == 400 and reply.text_at("field") == name
+        expect reply.contains("unknown_name") == not body_fields(method, path).words().has(name)
+      }
+    }
+  })
+}
+
+test "every route names a body's first unknown field, and refuses a body that isn't an object" {
+  set_time_limit(5m)
+  others = ["[]", "null", `""`, "0", " ", "x=1", `{`, `{}{}`, `{"x":1`, "\u{feff}\{}"]
+  with_every_route(desk => {
+    for (method, path, _) in routes {
+      for body in [`{"z":null,"a":1}`, `{"z":1,"z":1}`] {
+        expect_unknown(desk.call(method, path, body), "z")
+      }
+
+      // Where the library reads the body, it gives a name as it was written.
+      escaped = if body_fields(method, path).is_empty() { "z" } else { `\u007a` }
+      expect_unknown(desk.call(method, path, `{"\u007a":{}}`), escaped)
+
+      expect_unknown(desk.with_slow_body(2s).call(method, path, `{"z":1}`), "z")
+      for body in others {
+        reply = desk.call(method, path, body)
+        expect reply.status() == 400 and not reply.contains("unknown_name")
+      }
+
+      expect desk.call(method, path, "z=1", :form).status() == 400
+      if method == "GET" { expect desk.call("HEAD", path, `{"z":1}`).status() == 400 }
+    }
+  })
+}
+
+test "an object with no fields is as good as no body" {
+  with_every_route(desk => {
+    for (method, path, _) in routes {
+      if method == "GET" { expect desk.call(method, path, " \{ }\n").status() == 200 }
+    }
+
+    (id, _) = scenes.add_person(desk, "cleo", "courier")
+    for (action, status) in [("disable", 204), ("enable", 204), ("reset", 200)] {
+      expect desk.post("/accounts/{id}/{action}", `{}`).status() == status
+    }
+
+    expect desk.call("DELETE", "/trips/1", `{}`).status() == 204
   })
 }

@@ -257,6 +257,7 @@ test "a courier's query is checked, and the registrars' other routes stay closed
     unknown = s.cleo.get("{s.harbor()}?when=now")
     expect unknown.status() == 400 and unknown.text_at("code") == "unknown_name"
     expect s.cleo.call("HEAD", "{s.harbor()}?when=now", "").status() == 400
+    expect s.cleo.call("GET", s.harbor(), `{"when":"now"}`).body == unknown.body
 
     for path in ["/places", "/moves", "/pieces/{s.a}/stays"] {
       expect s.cleo.get(path).status() == 403
