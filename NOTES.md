@@ -11,7 +11,8 @@
    traveling with.
 7. Once a piece has left a trip's borrower, or has come home from any borrower during the trip, that
    trip lets its courier neither see it nor move it, even by an arrival sent at the same moment.
-8. No request is carried out with a field of its query ignored. The health check is the exception.
+8. No request is carried out with a field of its query or its body ignored. The health check is the
+   exception.
 9. There's always an admin who isn't disabled, once the first has been added.
 10. A form never removes a recorded move, or changes its time, place, names or note. It changes where
     a piece was only during its new stay in the form's place.
@@ -61,8 +62,10 @@
 - A courier can tell roughly how many stays and trips there are, from their ids.
 - A query's unknown field is refused after a stranger's 401 and a 403 for a route that's for
   registrars, and before anything is looked up. If there are several, the first is named.
-- A courier with no trip under way to a place gets 403 for its contents, whatever is in the query,
-  and even if the place's id isn't a number.
+- A body that its route doesn't take is refused just after that. One that's only white space isn't
+  empty, and one that's over 64 KiB gets 413.
+- A courier with no trip under way to a place gets 403 for its contents, whatever fields are in the
+  query or the body, and even if the place's id isn't a number.
 - A blank filter of `/moves` or `/pieces` is refused, as is a blank `at`. Blank means empty, so a
   space is searched for like any other text. A blank `after` is the first page.
 - A move that's refused as `before_last_move` names the piece's latest stay, whatever its date was.

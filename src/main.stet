@@ -78,7 +78,7 @@ fn main() {
   system.private_file_modes()
   host = settings.host("HOST") else "127.0.0.1"
   port = settings.port("PORT") else 8080
-  http_config = http.Config { max_body: 65_536, staff_role: Int(Role.registrar) }
+  http_config = http.Config { max_body: queries.max_body, staff_role: Int(Role.registrar) }
 
   // Check the settings first, since a migration can't be undone.
   http_config.validate(host)

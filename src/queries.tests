@@ -271,3 +271,13 @@ test "an object with no fields is as good as no body" {
     expect desk.call("DELETE", "/trips/1", `{}`).status() == 204
   })
 }
+
+test "a body is refused before a path's id or a query's values are read" {
+  with_gallery(g => {
+    for route in ["/pieces/ID/location", "/places/ID/contents"] {
+      for (id, query) in [("999", ""), ("harbor", ""), ("1", "?at="), ("1", "?at=soon")] {
+        expect_unknown(g.desk.call("GET", route.replace("ID", id) + query, `{"z":1}`), "z")
+      }
+    }
+  })
+}

@@ -12,6 +12,7 @@ import ./fields { Instant, Paging }
 import ./history { Stay }
 import ./pieces
 import ./places { Place }
+import ./queries
 import ./stays { StayView }
 import ./time_filter
 
@@ -129,6 +130,7 @@ PieceInPlace is Json { writes_null = true }
 fn list_contents(
   viewer: PlaceViewer,
   edit tx: Tx,
+  _: queries.NoBody,
   id: Int,
   when: When,
   paging: Paging,
