@@ -56,3 +56,49 @@ test "a name that has to be unique has up to 500 characters, like any other" {
     }
   })
 }
+
+// ## Invisible characters
+
+fn try_add_piece(desk: scenarios.TestClient, number: Str) -> scenarios.Reply {
+  desk.post("/pieces", json.object().put("accession_number", number).put("title", "Study").finish())
+}
+
+fn try_add_place(desk: scenarios.TestClient, name: Str) -> scenarios.Reply {
+  desk.post("/places", json.object().put("name", name).put("kind", "storage").finish())
+}
+
+fn expect_refused(reply: scenarios.Reply, field: Str) {
+  expect reply.status() == 400 and reply.text_at("field") == field
+}
+
+test "an invisible character doesn't make a second piece or place" {
+  scenes.with_gallery(g => {
+    for number in ["1921.4\u{200b}", "\u{feff}1921.4", "1921.\u{ad}4", "1921.\t4"] {
+      expect_refused(try_add_piece(g.desk, number), "accession_number")
+    }
+
+    expect_refused(try_add_place(g.desk, "Vault\u{200e}"), "name")
+    expect try_add_place(g.desk, "Va\u{200c}ult").status() == 201
+    expect try_add_piece(g.desk, "1921.4 a").status() == 201
+  })
+}
+
+const invisible_names: Sql = """
+  insert into place (name, kind) values ('Vault\u{200e}', 'storage');
+  insert into piece (accession_number, title) values ('1921.4\u{200b}', 'Study'), ('1921.\t4', 'Study')
+  """
+
+test "a stored name with an invisible character works as any other" {
+  scenes.with_old_server(invisible_names, () => {
+    desk = log_in("admin")
+    form = `{"reason":"Form 112","accession_numbers":["1921.4\u200b","1921.\t4"],"place_id":1,`
+      + `"at":"2020-01-01T00:00:00Z"}`
+    expect desk.post("/forms", form).status() == 201
+    expect scenes.pieces_in(desk, 1, day(1)) == [1, 2]
+    expect desk.get("/pieces/1/location").text_at("place.name") == "Vault\u{200e}"
+
+    expect try_add_piece(desk, "1921.4").int_at("id") == 3
+    expect scenes.listed(desk.get("/pieces?accession_number=1921.4%E2%80%8B"), "id") == [1]
+    expect scenes.listed(desk.get("/pieces?accession_number=1921.4"), "id") == [3]
+  })
+}
