@@ -8,8 +8,9 @@ with scenarios
 with Keys, KeyChecks = scenes.fake_keys()
 
 // Unicode's White_Space characters.
-const white_space = "\t\n\u{b}\u{c}\r \u{85}\u{a0}\u{1680}\u{2000}\u{2001}\u{2002}\u{2003}\u{2004}"
-  + "\u{2005}\u{2006}\u{2007}\u{2008}\u{2009}\u{200a}\u{2028}\u{2029}\u{202f}\u{205f}\u{3000}"
+pub const white_space =
+  "\t\n\u{b}\u{c}\r \u{85}\u{a0}\u{1680}\u{2000}\u{2001}\u{2002}\u{2003}\u{2004}"
+    + "\u{2005}\u{2006}\u{2007}\u{2008}\u{2009}\u{200a}\u{2028}\u{2029}\u{202f}\u{205f}\u{3000}"
 
 test "a name that has to be unique may have any white space inside it, and none at an end" {
   (path, field, other, value) =
@@ -58,6 +59,19 @@ test "a name that has to be unique has up to 500 characters, like any other" {
 }
 
 // ## Invisible characters
+
+// Unicode's Cc, and then its Default_Ignorable_Code_Point. They're written out, so that the tests
+// don't rely on the tables that the code uses.
+pub fn is_listed_as_invisible(c: Char) -> Bool {
+  match Int(c) {
+    0..=0x1f | 0x7f..=0x9f => true
+    0xad | 0x34f | 0x61c | 0x115f..=0x1160 | 0x17b4..=0x17b5 | 0x180b..=0x180f => true
+    0x200b..=0x200f | 0x202a..=0x202e | 0x2060..=0x206f | 0x3164 | 0xfe00..=0xfe0f => true
+    0xfeff | 0xffa0 | 0xfff0..=0xfff8 | 0x1bca0..=0x1bca3 | 0x1d173..=0x1d17a => true
+    0xe0000..=0xe0fff => true
+    else => false
+  }
+}
 
 fn try_add_piece(desk: scenarios.TestClient, number: Str) -> scenarios.Reply {
   desk.post("/pieces", json.object().put("accession_number", number).put("title", "Study").finish())

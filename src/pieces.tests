@@ -26,3 +26,20 @@ test "a stray space doesn't make a second piece" {
     expect twin.status() == 400 and twin.text_at("field") == "accession_number"
   })
 }
+
+fn accepts_number(number: Str) -> Bool {
+  body = json.object().put("accession_number", number).put("title", "Study").finish()
+  json.try_decode<NewPiece>(body) is not none
+}
+
+test "a new accession number may have any character that can be seen, and no other" {
+  set_time_limit(5m)
+  for code in 0..=0x10ffff {
+    c = Char.of(u32(code)) else continue
+    is_visible = not fields.is_listed_as_invisible(c)
+    expect accepts_number("1921.{c}4") == is_visible
+
+    may_be_at_end = is_visible and not fields.white_space.contains("{c}")
+    for number in ["{c}1921.4", "1921.4{c}"] { expect accepts_number(number) == may_be_at_end }
+  }
+}

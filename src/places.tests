@@ -35,3 +35,18 @@ test "a stray space doesn't make a second place" {
     expect admin.post("/places", `{"name":"East Hall","kind":"gallery"}`).status() == 201
   })
 }
+
+fn accepts_name(name: Str) -> Bool {
+  json.try_decode<NewPlace>(json.object().put("name", name).put("kind", "lab").finish()) is not none
+}
+
+test "a new place's name may begin and end with any character that can be seen, and no other" {
+  set_time_limit(5m)
+  for code in 0..=0x10ffff {
+    c = Char.of(u32(code)) else continue
+    if code != 0 { expect accepts_name("Va{c}ult") }
+
+    may_be_at_end = not fields.is_listed_as_invisible(c) and not fields.white_space.contains("{c}")
+    for name in ["{c}Vault", "Vault{c}", "{c}"] { expect accepts_name(name) == may_be_at_end }
+  }
+}
