@@ -19,6 +19,7 @@
 11. A form is entered for all of its pieces or for none, even if the server stops partway.
 12. A piece on a courier's list was at that borrower at the instant that they asked about.
 13. A registrar gets the same list of a place's contents whether or not they're on a trip.
+14. No two new pieces have accession numbers that differ only by invisible characters.
 
 ## Other rules
 - A move, a correction or a form can't have a time in the future, by the server's clock.
@@ -74,9 +75,8 @@
   large if it has 200 pieces and a long note.
 - Pieces, places and accounts are never renamed, merged or deleted. Accession numbers and places'
   names are unique, and are compared exactly.
-- A new accession number or place name can't begin or end with Unicode's white space, which doesn't
-  include a zero-width space. One that's already stored may, and then doesn't stop its trimmed twin
-  from being added.
+- A stored accession number or place name that would now be refused works as any other, on forms
+  too, and doesn't stop its plain twin from being added.
 - People manage only accounts of a lower role, except that an admin may disable and enable another
   admin. If two disable each other at once, one succeeds and the other gets 401.
 - Another admin is added by starting the server with a new `ADMIN_NAME` and `ADMIN_PASSWORD`.

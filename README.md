@@ -83,6 +83,8 @@ A trip ends early if its piece leaves the trip's borrower, or comes home from an
 - A list has up to `limit` `items`, at most 200. Pass its `next` as `after` for more. A page of corrections also ends once it has 1 MiB.
 - A refusal is `{"error": …}`, and some have a `code`. A history's are 409s: `two_places`, `no_time`, `no_such_stay`, `before_last_move` and `already_there`.
 - A field that a route doesn't take, in its body or its query, gets 400 `unknown_name`, with its name in `field`. A route that takes no body accepts an empty one or `{}`, and any other gets 400. Only `/healthz` ignores its query and its body.
+- A new accession number or place name can't begin or end with white space or an invisible character, and an accession number can't have an invisible one anywhere. That gets 400, naming the `field`. A character is invisible if Unicode lists it as a control (Cc) or as Default_Ignorable_Code_Point, as it does a tab or a zero-width space.
+- Other look-alikes still differ, such as a Latin and a Cyrillic `a`, a space and a no-break space, or an accent typed in two ways. So they can make a second piece or place.
 - A blank filter of `/moves` or `/pieces` gets 400, with its name in `field`.
 - Send an `Idempotency-Key` header with a move, a correction or a form, and a retry within a day isn't made again. It gets the first reply, or 409 `already_done`. A later retry counts as new.
 
@@ -117,6 +119,7 @@ The compiler also checks that only moves, arrivals, corrections and forms reach 
 A proof can't see what SQL does, and trusts the libraries. So these are only tested:
 - Reading a request's JSON, looking up the caller's name, taking a missing `at` as now, choosing unused ids, and the checks that come before a change, such as that no time is in the future and no stay is named twice.
 - Refusing unknown fields and a body that its route doesn't take (rule 8), and blank filters.
+- Refusing invisible characters in a new accession number (rule 14), or at the ends of a new place's name.
 - Locking and loading a history, passing it to the proved code untouched, saving what that leaves, saving a correction's record in the same transaction, and rolling both back after a refusal or a failure.
 - That the reply to a change shows what was saved.
 - Finding a form's pieces, saving each one's own record in full, the order of its reply, and that it's entered for all of them or none (rule 11).
@@ -131,4 +134,4 @@ A proof can't see what SQL does, and trusts the libraries. So these are only tes
 Postgres checks at every commit that no stays overlap, and that no correction's record is changed or deleted. That covers other programs' writes too. Nothing stops another program from changing a stay without a record.
 
 ### The tests
-They compare every field of two pieces' stays, corrections, rooms and searches, and a courier's list, with a day-by-day calendar, as three people change them. They try a form for every span of a week. They ask about each microsecond around a move. They try every route as a courier, and compare what one is sent with and without a secret. They check a courier's access and list in every history of four days, send every route every field of a query or a body, and search for every cased letter. They also inject crashes and lost replies, race desks, couriers and admins against each other, race two real servers, and kill one during a form of 200 pieces. slow/million_stays.py, which the gate doesn't run, times searches, a form and couriers' lists among a million stays.
+They compare every field of two pieces' stays, corrections, rooms and searches, and a courier's list, with a day-by-day calendar, as three people change them. They try a form for every span of a week. They ask about each microsecond around a move. They try every route as a courier, and compare what one is sent with and without a secret. They check a courier's access and list in every history of four days, send every route every field of a query or a body, search for every cased letter, and try every character in a new accession number and place name. They also inject crashes and lost replies, race desks, couriers and admins against each other, race two real servers, and kill one during a form of 200 pieces. slow/million_stays.py, which the gate doesn't run, times searches, a form and couriers' lists among a million stays.

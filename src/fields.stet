@@ -9,8 +9,19 @@ pub type Name = Text
   where it.char_count() <= max_name_chars, "can't be over 500 characters",
     not unicode.trim(it).is_empty(), "can't be blank"
 
-// These are compared exactly, so a stray space would make a twin that looks the same.
-pub type UniqueName = Name where unicode.trim(it) == it, "can't begin or end with white space"
+// These are compared exactly, so a stray space or an invisible character would make a twin that
+// looks the same. Some languages need an invisible character between two letters.
+pub type UniqueName = Name
+  where unicode.trim(it) == it, "can't begin or end with white space",
+    unicode.trim_where(it, is_invisible) == it, "can't begin or end with an invisible character"
+
+// A number that's already stored may not meet this.
+pub type NewAccessionNumber = UniqueName
+  where not it.chars.any(is_invisible), "can't have an invisible character"
+
+fn is_invisible(c: Char) -> Bool {
+  unicode.category(c) is :control or unicode.is_default_ignorable(c)
+}
 
 // A text to search for. An empty one would find everything, so it's more likely a slip.
 pub type Sought = Text where not it.is_empty(), "can't be blank"

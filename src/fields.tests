@@ -12,7 +12,7 @@ pub const white_space =
   "\t\n\u{b}\u{c}\r \u{85}\u{a0}\u{1680}\u{2000}\u{2001}\u{2002}\u{2003}\u{2004}"
     + "\u{2005}\u{2006}\u{2007}\u{2008}\u{2009}\u{200a}\u{2028}\u{2029}\u{202f}\u{205f}\u{3000}"
 
-test "a name that has to be unique may have any white space inside it, and none at an end" {
+test "a name that has to be unique may have white space inside it, and none at an end" {
   (path, field, other, value) =
     each(("/pieces", "accession_number", "title", " Study "), ("/places", "name", "kind", "lab"))
   with_server(() => {
@@ -24,10 +24,14 @@ test "a name that has to be unique may have any white space inside it, and none 
       }
 
       inside = json.object().put(field, "A{space}1").put(other, value).finish()
-      expect admin.post(path, inside).text_at(field) == "A{space}1"
+      if path == "/pieces" and is_listed_as_invisible(space) {
+        expect_refused(admin.post(path, inside), field)
+      } else {
+        expect admin.post(path, inside).text_at(field) == "A{space}1"
+      }
     }
 
-    expect admin.get(path).int_at("items.size") == 25
+    expect admin.get(path).int_at("items.size") == if path == "/pieces" { 19 } else { 25 }
   })
 }
 

@@ -7,7 +7,7 @@ import server/http { Created }
 import server/row_ids { Id }
 import server/verbs { Verbs }
 import ./access { Pieces, Registrar }
-import ./fields { Name, Paging, Sought, UniqueName }
+import ./fields { Name, NewAccessionNumber, Paging, Sought }
 
 pub fn add_routes(edit router: http.Router<Text>) {
   router.change("POST /pieces", add_piece)
@@ -17,7 +17,7 @@ pub fn add_routes(edit router: http.Router<Text>) {
 
 pub data Piece is Json, Row { id: Id<Pieces>, accession_number: Text, title: Text }
 
-data NewPiece is Json { accession_number: UniqueName, title: Name }
+data NewPiece is Json { accession_number: NewAccessionNumber, title: Name }
 
 fn add_piece(registrar: Registrar, edit tx: Tx, new: NewPiece) -> Created<Piece> {
   added = tx.execute_one<Piece>("""
