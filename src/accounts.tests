@@ -2,6 +2,8 @@ import keys { KeyChecks }
 import tasks
 import server/scenarios { anonymous, kill, move_clock, start, wait }
 import server/test_db
+import ./database
+import ./main
 import ./scenes { add_person, log_in, try_add_account, try_join, try_log_in, with_server }
 
 with scenarios
@@ -242,5 +244,50 @@ test "an admin remains when three each disable the next at once" {
     })
 
     expect statuses.sorted() == [204, 204, 401] and enabled_admins() == 1
+  })
+}
+
+// ## Behind a proxy
+
+const readme: Str = embed "../README.md"
+
+// Returns each `NAME=value` in README.md's paragraph on deploying.
+fn advised_settings() -> List<Str> {
+  advice = readme.lines().first_where(line => line.contains("When you deploy it"))
+    else panic("README.md says how to deploy it")
+  advice.split('`').filter(span => span.contains("="))
+}
+
+// A proxy adds the caller's address to any that they sent.
+fn log_in_by_proxy(forwarded_for: Str, password: Str) -> scenarios.Reply {
+  anonymous()
+    .with_host("art.example.org")
+    .with_header("x-forwarded-for", forwarded_for)
+    .with_header("x-forwarded-proto", "https")
+    .post("/login", json.object().put("name", "admin").put("password", password).finish())
+}
+
+test "deployed as README.md says, wrong passwords hold up only the address that sent them" {
+  (stranger, owner) = ("203.0.113.9", "198.51.100.7")
+  guesser = if each(false, true) { "{owner}, {stranger}" } else { Text(stranger) }
+  settings = scenes.settings + ["HOSTS=art.example.org"] + advised_settings()
+  test_db.run(main.main, database.Migrations.steps, settings: settings, () => {
+    for _ in 0..31 {
+      expect log_in_by_proxy(guesser, "a wrong guess").status() == 401
+    }
+
+    began = Clock.monotonic()
+    waits = tasks.map_index(2, i => {
+      if i == 0 {
+        expect log_in_by_proxy(guesser, "a wrong guess").status() == 401
+      } else {
+        wait(1s)
+        expect log_in_by_proxy(owner, scenes.password_of("admin")).status() == 200
+      }
+
+      Clock.monotonic() - began
+    })
+
+    expect waits[0] > 20s and waits[1] < 2s
   })
 }
