@@ -7,7 +7,7 @@ Build it with `stet build`, which writes tmp/main. It needs Postgres 14 or later
 
     ADMIN_NAME=admin ADMIN_PASSWORD='choose a long secret' kit/bin/with-database tmp/main
 
-That uses a development database. For a real one, set `DATABASE_URL` and run the program by itself. It listens on `HOST` and `PORT`, which default to 127.0.0.1 and 8080. When you deploy it, put it behind TLS, and set `HOSTS` to its names. An admin is added only the first time that it starts with that name.
+That uses a development database. For a real one, set `DATABASE_URL` and run the program by itself. It listens on `HOST` and `PORT`, which default to 127.0.0.1 and 8080. An admin is added only the first time that it starts with that name.
 
     TOKEN=$(curl -s 127.0.0.1:8080/login --json '{"name": "admin", "password": "choose a long secret"}' | sed 's/.*"token":"\([^"]*\)".*/\1/')
     api() { route=$1; shift; curl -s "127.0.0.1:8080$route" -H "Authorization: Bearer $TOKEN" "$@"; echo; }
@@ -29,6 +29,15 @@ That uses a development database. For a real one, set `DATABASE_URL` and run the
     api '/pieces/1/location?at=2020-03-05T00:00:00Z'
     api '/places/2/contents?at=2020-03-05T00:00:00Z'
     api '/moves?person=lind'
+
+### Deploying it
+When you deploy it, put it behind an HTTP proxy that handles TLS and adds each caller's address to the end of `X-Forwarded-For`. Set `HOSTS` to its names, and set `STET_BEHIND_PROXY=https`. Wrong passwords then hold up only the address that sent them. Without that setting all callers count as one, so a stranger's guesses hold up the account's owner.
+
+**That setting is unsafe wherever a caller can choose the header's last address.** They could then guess passwords from ever new addresses without being slowed, or use someone else's to hold them up. So don't set it if:
+- There's no proxy, or anyone else on this machine or its private network can reach the server's port. Let only the proxy reach it.
+- The proxy passes the header on without adding to it, as a plain TCP or TLS tunnel does.
+
+For two proxies in a row, use `https,2`, and never count more than there are. If the nearest proxy connects from a public address, use `https,1,public`, which trusts the header from anyone who can reach the port.
 
 ## Routes
 Each move begins a *stay*, which runs from `arrived_at` up to, but not including, `left_at`. That's null while the piece is still there. A field with a `?` is optional.
@@ -125,7 +134,7 @@ A proof can't see what SQL does, and trusts the libraries. So these are only tes
 - Finding a form's pieces, saving each one's own record in full, the order of its reply, and that it's entered for all of them or none (rule 11).
 - That changes which are sent at once take turns.
 - The SQL that the filter for an instant becomes, and the rest of each query: choosing the piece or the room, and what the reply shows. Searches, their index of places, and lists aren't proved at all.
-- Signing in, roles and accounts, including that an admin always remains (rule 9).
+- Signing in, roles and accounts, including that an admin always remains (rule 9), and that the settings above keep a stranger from holding up a sign-in.
 - Whether a courier is on a trip, including that it's over once the piece has left its borrower or come home from any (rule 7).
 - Which borrowers a courier may list, that their list has only their own pieces and that borrower's stays (rules 6, 7 and 12), and that a registrar's list doesn't depend on their trips (rule 13).
 - That nothing else in a reply tells a courier where another piece is, or where theirs was before, apart from its stays at a borrower that they may list. They can tell roughly how many stays and trips there are, since ids are counted across all pieces.
