@@ -120,3 +120,29 @@ test "a stored name with an invisible character works as any other" {
     expect scenes.listed(desk.get("/pieces?accession_number=1921.4"), "id") == [3]
   })
 }
+
+// ## NULs
+
+test "a NUL gets 400 and its field, even if the change wouldn't fit the history" {
+  scenes.with_gallery(g => {
+    _ = move(g.desk, g.piece, g.vault, day(1))
+    form = """
+      \{"reason":"Form","accession_numbers":["1921.4"],"place_id":{g.vault},"at":"{day(4)}"}
+      """
+    expect_refused(g.desk.post("/forms", form.replace("Form", `Form\u0000`)), "reason")
+    expect g.desk.post("/forms", form).text_at("code") == "form_refused"
+    misnumbered = form.replace("1921.4", `1921.4\u0000`)
+    expect_refused(g.desk.post("/forms", misnumbered), "accession_numbers[0]")
+
+    path = "/pieces/{g.piece}"
+    again = json.object().put("place_id", g.vault).put("note", "\u{0}").finish()
+    expect_refused(g.desk.post("{path}/moves", again), "note")
+    correction = """
+      \{"reason":"Form\\u0000","add":[\{"place_id":{g.hall},"arrived_at":"{day(32)}"}]}
+      """
+    expect_refused(g.desk.post("{path}/corrections", correction), "reason")
+
+    expect g.desk.get("{path}/stays").int_at("items.size") == 1
+    expect g.desk.get("{path}/corrections").int_at("items.size") == 0
+  })
+}
