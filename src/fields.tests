@@ -146,3 +146,61 @@ test "a NUL gets 400 and its field, even if the change wouldn't fit the history"
     expect g.desk.get("{path}/corrections").int_at("items.size") == 0
   })
 }
+
+// Returns each text in some JSON, after its field's name, as in "add[0].note".
+fn texts_in(node: json.Node, field: Str = "") -> List<(Text, Text)> {
+  var texts = List<(Text, Text)>()
+  match node.value() {
+    :text(text) => texts.push((field, text))
+    :list(items) => for at, item in items.list() { texts += texts_in(item, "{field}[{at}]") }
+    :object(members) => for member in members {
+      texts += texts_in(member.value, "{field}.{member.name}".trim_prefix("."))
+    }
+    else => {}
+  }
+
+  texts
+}
+
+// Each request has every field. The piece is in the vault from day 3, and the hall from day 5.
+test "a NUL in any text of any change to a history gets 400 and its field" {
+  (which, fits) = (each(0..4), each(false, true))
+  scenes.with_gallery(g => {
+    _ = (move(g.desk, g.piece, g.vault, day(3)), move(g.desk, g.piece, g.hall, day(5)))
+    own_id = g.desk.get("/accounts").text_at("items.0.id")
+    _ = scenes.try_add_trip(g, own_id, day(1), Clock.now() + 1h)
+
+    at = day(if fits { 7 } else { 3 })
+    visit = "\"place_id\":{g.lab},\"moved_by\":\"Bo Lind\",\"note\":\"Torn\""
+    correction = """
+      \{"reason":"Ledger","remove":[2],"add":[\{{visit},"arrived_at":"{at}","left_at":"{day(9)}"}],
+      "amend":[\{"id":1,"place_id":{g.hall},"arrived_at":"{day(2)}","left_at":"{day(4)}",
+      "moved_by":"Al Roe","note":"Crated"}]}
+      """
+    form = """
+      \{"reason":"Form","accession_numbers":["1987.12","1921.4"],{visit},"at":"{at}",
+      "until":"{day(9)}","from_place_id":{g.hall}}
+      """
+    _ = scenes.add_piece(g.desk, "1987.12")
+    changes: List<(Text, Text, Int)> = [
+      ("/pieces/1/moves", "\{{visit},\"at\":\"{at}\"}", 3),
+      ("/trips/1/arrival", "\{\"note\":\"Torn\",\"at\":\"{at}\"}", 2),
+      ("/pieces/1/corrections", correction, 9),
+      ("/forms", form, 7),
+    ]
+
+    (path, body, text_count) = changes[which]
+    texts = texts_in(json.parse(body).root())
+    expect texts.size == text_count
+    for (field, text) in texts {
+      for spoiled in ["\u{0}{text}", "{text[..1]}\u{0}{text[1..]}", "{text}\u{0}"] {
+        expect_refused(
+          g.desk.post(path, body.replace(json.quote(text), json.quote(spoiled))),
+          field,
+        )
+      }
+    }
+
+    expect g.desk.post(path, body).status() == if fits { 201 } else { 409 }
+  })
+}
