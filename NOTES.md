@@ -27,8 +27,8 @@
   a correction that says what happens to the stays around it.
 - A form never joins stays, even two that then meet in one place, since another form may belong
   between them.
-- A form's 400s come before its 409, in this order: its accession numbers, a place that doesn't
-  exist, a time in the future, and an `until` that isn't after `at`.
+- A form's 400s come before its 409, in this order: its accession numbers and other texts, a place
+  that doesn't exist, a time in the future, and an `until` that isn't after `at`.
 - Forms and other changes that are sent at once act as if they took turns, whatever order the pieces
   are listed in.
 - A form of 200 pieces, each with 50 stays, takes under three seconds.
@@ -90,8 +90,9 @@
 - A request's body has at most 64 KiB, any other name, a title or a reason 500 characters, and a
   note 4,000. Times are in the years 0 to 9999, and are kept to the microsecond.
 - A form's body may have 2 MiB, so that 200 of the longest accession numbers fit.
-- A text with a NUL gets 400. Any other accession number on a form is looked up as it is, even a
-  blank one.
+- A text with a NUL gets 400. In a move, an arrival, a correction or a form, that names the field, as
+  in `add[0].note`, and comes before any 409 of the history's.
+- An accession number on a form, if it has no NUL, is looked up as it is, even a blank one.
 - A change loads all of its piece's stays, and gets 500 if that's too much work. That can happen from
   about 35,000 stays, or if a correction names some 20 MB of notes. A form loads those of all its
   pieces.

@@ -126,7 +126,7 @@ The compiler also checks that only moves, arrivals, corrections and forms reach 
 
 ### Where the proofs stop
 A proof can't see what SQL does, and trusts the libraries. So these are only tested:
-- Reading a request's JSON, looking up the caller's name, taking a missing `at` as now, choosing unused ids, and the checks that come before a change, such as that no time is in the future and no stay is named twice.
+- Reading a request's JSON, looking up the caller's name, taking a missing `at` as now, choosing unused ids, and the checks that come before a change, such as that no text has a NUL, no time is in the future and no stay is named twice.
 - Refusing unknown fields and a body that its route doesn't take (rule 8), and blank filters.
 - Refusing invisible characters in a new accession number (rule 14), or at the ends of a new place's name.
 - Locking and loading a history, passing it to the proved code untouched, saving what that leaves, saving a correction's record in the same transaction, and rolling both back after a refusal or a failure.

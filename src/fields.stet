@@ -5,7 +5,10 @@ import server/owned
 
 pub const max_name_chars = 500
 
-pub type Name = Text
+// Postgres can't hold a NUL. Left to a statement, one would be found too late to name its field.
+pub type Storable = Text where not it.bytes.has(0), "can't have a NUL"
+
+pub type Name = Storable
   where it.char_count() <= max_name_chars, "can't be over 500 characters",
     not unicode.trim(it).is_empty(), "can't be blank"
 
@@ -26,7 +29,7 @@ fn is_invisible(c: Char) -> Bool {
 // A text to search for. An empty one would find everything, so it's more likely a slip.
 pub type Sought = Text where not it.is_empty(), "can't be blank"
 
-pub type Note = Text where it.char_count() <= 4_000, "can't be over 4,000 characters"
+pub type Note = Storable where it.char_count() <= 4_000, "can't be over 4,000 characters"
 
 // A time that RFC 3339 can write in UTC. A Moment can be much earlier than Postgres allows.
 pub type Instant = Moment

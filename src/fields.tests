@@ -204,3 +204,11 @@ test "a NUL in any text of any change to a history gets 400 and its field" {
     expect g.desk.post(path, body).status() == if fits { 201 } else { 409 }
   })
 }
+
+test "a NUL in a new piece, place or trip gets 400 and its field too" {
+  scenes.with_gallery(g => {
+    expect_refused(g.desk.post("/pieces", `{"accession_number":"A","title":"A\u0000B"}`), "title")
+    expect_refused(try_add_place(g.desk, "A\u{0}B"), "name")
+    expect_refused(scenes.try_add_trip(g, "A\u{0}B", day(1), day(2)), "courier_id")
+  })
+}

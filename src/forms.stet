@@ -7,7 +7,7 @@ import server/row_ids
 import server/verbs { Verbs }
 import ./access { Registrar }
 import ./corrections { Correction }
-import ./fields { Instant, Name, Note }
+import ./fields { Instant, Name, Note, Storable }
 import ./form_rules { Form, Obstacle }
 import ./pieces
 import ./places
@@ -18,7 +18,7 @@ pub fn add_routes(edit router: http.Router<Text>) {
   router.with(http.Options { max_body: 2 << 20 }, group => group.change("POST /forms", enter))
 }
 
-type AccessionNumbers = List<Text>
+type AccessionNumbers = List<Storable>
   where 1 <= it.size <= 200, "has to have 1 to 200 numbers",
     Set.of(it).size == it.size, "can't have a number twice"
 

@@ -311,8 +311,6 @@ test "a text with a NUL gets 400, as in a correction" {
     expect rita.post("/pieces/2/corrections", correction).status() == 400
     expect send(rita, form("A\u{0}", g.lab, mar_3)).status() == 400
     expect send(rita, Sent { ..copy good, note: "\u{0}" }).status() == 400
-
-    // This one is only found once the stays have been written.
     expect send(rita, Sent { ..copy good, reason: "Form\u{0}" }).status() == 400
     expect everything_stored() == stored
   })

@@ -44,7 +44,7 @@ test "a new place's name may begin and end with any character that can be seen, 
   set_time_limit(5m)
   for code in 0..=0x10ffff {
     c = Char.of(u32(code)) else continue
-    if code != 0 { expect accepts_name("Va{c}ult") }
+    expect accepts_name("Va{c}ult") == (code != 0)
 
     may_be_at_end = not fields.is_listed_as_invisible(c) and not fields.white_space.contains("{c}")
     for name in ["{c}Vault", "Vault{c}", "{c}"] { expect accepts_name(name) == may_be_at_end }

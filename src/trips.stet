@@ -8,7 +8,7 @@ import server/http { Created, MaybeStaff }
 import server/row
 import server/verbs { Verbs }
 import ./access { OnTrip, Registrar, Trip }
-import ./fields { Instant, Note, Paging }
+import ./fields { Instant, Note, Paging, Storable }
 import ./history { Stay }
 import ./pieces { Piece }
 import ./places { Place }
@@ -25,7 +25,7 @@ pub fn add_routes(edit router: http.Router<Text>) {
 
 // Any account can be the courier, since registrars travel with loans too.
 data NewTrip is Json {
-  courier_id: Text,
+  courier_id: Storable,
   piece_id: Int,
   place_id: Int,
   starts_at: Instant,
