@@ -384,3 +384,21 @@ test "a courier who calls just as the piece comes home can't take it away, or se
     expect not replies[1].contains("East Hall")
   })
 }
+
+test "a courier can't keep a trip open by sending a body slowly" {
+  with_lake((g, cleo, lake) => {
+    _ = move(g.desk, g.piece, lake, mar_2)
+    slow = cleo.with_slow_body(10s)
+    statuses = tasks.map_index(4, i => match i {
+      0 => arrive(slow, 1, apr_2).status()
+      1 => slow.call("GET", "/trips/1/location", `{ }`).status()
+      2 => slow.call("GET", "/places/{g.borrower}/contents", `{ }`).status()
+      else => {
+        wait(2s)
+        move(g.desk, g.piece, g.hall, apr_1).status()
+      }
+    })
+
+    expect statuses == [404, 404, 403, 201]
+  })
+}

@@ -153,6 +153,19 @@ def returns(vault):
             assert must(f"/pieces/{piece}/location")["place"]["id"] == vault
 
 
+def unwanted_bodies(room):
+    """Sends the largest bodies to routes that take none, whole and in chunks."""
+    space = b" " * (MAX_BODY - 7)
+    bodies = [(b"", 200), (b"{     %s}" % space, 200), (b'{%s"x":1}' % space, 400)]
+    for path in ("/places", f"/places/{room}/contents"):
+        for body, status in bodies + [(b" " * (MAX_BODY + 1), 413)]:
+            for sent in (body, iter([body[:9], body[9:]])):
+                connection = http.client.HTTPConnection("127.0.0.1", PORTS[0], timeout=60)
+                connection.request("GET", path, sent, {"Authorization": f"Bearer {token}"})
+                assert connection.getresponse().status == status, (path, len(body))
+                connection.close()
+
+
 def long_history(rooms):
     """Gives one piece about 10,000 stays, which is a move a day for 27 years."""
     piece, count = add_piece("restless"), 0
@@ -263,6 +276,7 @@ try:
     rooms = [must("/places", {"name": f"Room {n}", "kind": "gallery"})["id"] for n in range(3)]
     histories = race(rooms)
     returns(rooms[0])
+    unwanted_bodies(rooms[0])
 
     # The session and the histories outlast both servers.
     kill_all()
