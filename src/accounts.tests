@@ -100,6 +100,19 @@ test "a code sets a password once" {
   })
 }
 
+test "a code outlasts a weak password, and the disabling of whoever gave it out" {
+  with_server(() => {
+    admin = log_in("admin")
+    (rolf_id, rolf) = add_person(admin, "rolf", "registrar")
+    code = try_add_account(rolf, "carl", "courier").text_at("code")
+    expect admin.post("/accounts/{rolf_id}/disable", "").status() == 204
+
+    for weak in ["zq7!kxw", "password"] { expect try_join(code, weak).status() == 400 }
+    expect try_join(code, "zq7!kxwv").status() == 204
+    expect try_log_in("carl", "zq7!kxwv").status() == 200
+  })
+}
+
 test "people manage only the accounts of lower roles" {
   with_server(() => {
     admin = log_in("admin")

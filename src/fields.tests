@@ -101,6 +101,14 @@ test "an invisible character doesn't make a second piece or place" {
   })
 }
 
+test "letters that only look alike make two pieces" {
+  scenes.with_gallery(g => {
+    for number in ["1921.4a", "1921.4\u{430}"] {
+      expect try_add_piece(g.desk, number).status() == 201
+    }
+  })
+}
+
 const invisible_names: Sql = """
   insert into place (name, kind) values ('Vault\u{200e}', 'storage');
   insert into piece (accession_number, title) values ('1921.4\u{200b}', 'Study'), ('1921.\t4', 'Study')

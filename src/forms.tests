@@ -327,6 +327,23 @@ fn counts() -> List<List<Text?>> {
     """)
 }
 
+test "a retry of a form whose reply was too large to keep is told that it's done" {
+  set_time_limit(5m)
+  with_rita((g, rita) => {
+    listed = numbers(200)
+    for number in listed.words() {
+      _ = move(rita, scenes.add_piece(rita, number), g.vault, jan_1)
+    }
+
+    keyed = rita.with_header("idempotency-key", "form 112")
+    sent = Sent { ..form(listed, g.lab, mar_3, mar_5), note: "n".repeat(4_000) }
+    expect send(keyed, sent).status() == 201
+    repeat = send(keyed, sent)
+    expect repeat.status() == 409 and repeat.text_at("code") == "already_done"
+    expect counts() == List.filled(200, ["3", "1"])
+  })
+}
+
 // Sends two forms at once, with the pieces in opposite orders. The first is for March 3 to 5.
 fn Gallery.race(self, rita: TestClient, listed: Str, at: Moment, until: Moment) -> List<Int> {
   backwards = listed.words().list().reversed().join(" ")

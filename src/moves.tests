@@ -105,6 +105,17 @@ test "a retry of a move that a correction has removed doesn't bring it back" {
   })
 }
 
+test "a key that's reused for a different move is refused" {
+  with_gallery(g => {
+    _ = move(g.desk, g.piece, g.vault, day(1))
+    desk = g.desk.with_header("idempotency-key", "form 17")
+    expect move(desk, g.piece, g.lab, day(63)).status() == 201
+    reused = move(desk, g.piece, g.vault, day(65))
+    expect reused.status() == 409 and reused.text_at("code") == "key_reused"
+    expect stored_stays().size == 2 and scenes.place_at(g.desk, g.piece, Clock.now()) == g.lab
+  })
+}
+
 test "the database itself refuses a second place" {
   with_gallery(g => {
     _ = move(g.desk, g.piece, g.hall, day(1))

@@ -60,6 +60,13 @@ test "a search ignores case in any alphabet, but not accents" {
   })
 }
 
+test "an accent that's a separate mark is found only when it's typed that way" {
+  with_movers(["E\u{301}mile Roux"], g => {
+    expect g.found_by("\u{e9}mile") == []
+    expect g.found_by("e\u{301}mile") == [1] and g.found_by("roux") == [1]
+  })
+}
+
 fn is_paired_capital(c: Char) -> Bool {
   unicode.lower_char(c) != c and unicode.upper_char(unicode.lower_char(c)) == c
 }
@@ -176,6 +183,22 @@ test "a room's moves show a piece that left at 9:00, and reached the next at 9:3
     expect found.json_at("items.1.from_place_id") == "null"
     expect found.json_at("items.1.left_at") == "null"
     expect scenes.place_at(g.desk, g.piece, nine + 15m) is none
+  })
+}
+
+test "a piece that left a room is found there only once it has arrived elsewhere, and by that time" {
+  with_gallery(g => {
+    _ = move(g.desk, g.piece, g.vault, day(1))
+    ended = `{"reason":"Collected","amend":[{"id":1,"left_at":"2020-03-01T00:00:00Z"}]}`
+    expect g.desk.post("/pieces/{g.piece}/corrections", ended).status() == 201
+    expect g.found("place_id={g.vault}") == [1]
+
+    _ = move(g.desk, g.piece, g.lab, day(153))
+    query = "place_id={g.vault}&since={day(32)}"
+    found = g.desk.get("/moves?{query}")
+    expect scenes.listed(found, "id") == [2] and found.int_at("items.0.from_place_id") == g.vault
+    expect found.text_at("items.0.left_at") == "{day(61)}"
+    expect g.found("{query}&before={day(92)}") == []
   })
 }
 

@@ -268,6 +268,7 @@ const feb_1 = day(32)
 const mar_1 = day(61)
 const mar_2 = day(62)
 const mar_3 = day(63)
+const mar_15 = day(75)
 const apr_1 = day(92)
 const apr_2 = day(93)
 const apr_3 = day(94)
@@ -354,6 +355,32 @@ test "home is any place but a borrower, and a later loan doesn't bring the trip 
       expect move(g.desk, g.piece, place, at).status() == 201
       expect_no_access(cleo, 1)
     }
+  })
+}
+
+test "a day away from the borrower ends a trip, and only one that starts later gives the piece back" {
+  with_gallery(g => {
+    (id, cleo) = add_person(g.desk, "cleo", "courier")
+    tomorrow = Clock.now() + 24h
+    _ = move(g.desk, g.piece, g.vault, day(1))
+    first = try_add_trip(g, id, mar_1, tomorrow).int_at("id")
+    expect arrive(cleo, first, mar_2).status() == 201
+    day_away = """
+      \{"reason":"Repair","accession_numbers":["1921.4"],"place_id":{g.lab},
+      "at":"{apr_1}","until":"{apr_2}"}
+      """
+    expect g.desk.post("/forms", day_away).status() == 201
+    expect_no_access(cleo, first)
+    expect cleo.get("/places/{g.borrower}/contents").status() == 403
+
+    second = try_add_trip(g, id, mar_15, tomorrow)
+    expect second.status() == 201
+    expect_no_access(cleo, second.int_at("id"))
+
+    third = try_add_trip(g, id, apr_2, tomorrow).int_at("id")
+    seen = cleo.get("/trips/{third}/location")
+    expect seen.text_at("place") == "Harbor Museum" and seen.text_at("since") == "{apr_2}"
+    expect scenes.listed(cleo.get("/trips"), "id") == [third]
   })
 }
 
