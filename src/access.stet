@@ -10,7 +10,7 @@ import server/row
 import server/row_ids { Id }
 import server/tables
 import server/verbs
-import ./queries
+import ./request_checks
 
 // In order of rank, since the library knows a role by its number. An admin is a registrar who can
 // also manage other registrars' accounts, and disable or enable other admins.
@@ -186,7 +186,7 @@ pub PlaceViewer is verbs.Caller<Text> {
       :shipment(find_shipment(by.caller, edit tx, place_id) else fail not_allowed())
     }
 
-    queries.check_fields(queries.contents_route, given.request)
+    request_checks.check_admitted(given.request)
     PlaceViewer { reach }
   }
 }

@@ -20,7 +20,7 @@ import ./forms
 import ./moves
 import ./pieces
 import ./places
-import ./queries
+import ./request_checks
 import ./search
 import ./stays
 import ./trips
@@ -74,11 +74,13 @@ fn add_routes(edit router: http.Router<Text>) {
   router.health("/healthz", () => true)
 }
 
+const max_body = 65_536
+
 fn main() {
   system.private_file_modes()
   host = settings.host("HOST") else "127.0.0.1"
   port = settings.port("PORT") else 8080
-  http_config = http.Config { max_body: queries.max_body, staff_role: Int(Role.registrar) }
+  http_config = http.Config { max_body, staff_role: Int(Role.registrar) }
 
   // Check the settings first, since a migration can't be undone.
   http_config.validate(host)
@@ -102,7 +104,7 @@ fn main() {
         request => members_sql.identify_caller(request, database.accounts),
         http.json_errors,
         add_routes,
-        order: queries.KnownFieldsOnly {},
+        order: request_checks.KnownFieldsOnly { max_body },
       )
     }
   })

@@ -12,7 +12,6 @@ import ./fields { Instant, Paging }
 import ./history { Stay }
 import ./pieces
 import ./places { Place }
-import ./queries
 import ./stays { StayView }
 import ./time_filter
 
@@ -130,7 +129,6 @@ PieceInPlace is Json { writes_null = true }
 fn list_contents(
   viewer: PlaceViewer,
   edit tx: Tx,
-  _: queries.NoBody,
   id: Int,
   when: When,
   paging: Paging,

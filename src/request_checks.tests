@@ -281,3 +281,16 @@ test "a body is refused before a path's id or a query's values are read" {
     }
   })
 }
+
+test "a body that's too large is refused after the caller and the query are checked" {
+  with_gallery(g => {
+    (_, cleo) = scenes.add_person(g.desk, "cleo", "courier")
+    body = " ".repeat(65_537)
+    for path in ["/pieces/{g.piece}/location", "/places/{g.vault}/contents"] {
+      expect anonymous().call("GET", path, body).status() == 401
+      expect cleo.call("GET", path, body).status() == 403
+      expect_unknown(g.desk.call("GET", "{path}?when=now", body), "when")
+      expect g.desk.call("GET", path, body).status() == 413
+    }
+  })
+}
