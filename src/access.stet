@@ -5,8 +5,6 @@ import json { Json }
 import sql { Row }
 import server/db { Tx }
 import server/http
-import server/members_sql
-import server/row
 import server/row_ids { Id }
 import server/tables
 import server/verbs
@@ -76,15 +74,6 @@ pub Trips is row_ids.Table {
 }
 
 pub fn trips(_: Registrar) -> sql.Writable<Trips, sql.Everyone> { Trips.rows() }
-
-pub fn find_name(edit tx: Tx, account_id: Str) -> Text? {
-  tx.one<Text>("select name from {members_sql.member_names()} where id = {account_id}")
-}
-
-// An account keeps its name for good, so a record can be signed with it.
-pub fn name_of(edit tx: Tx, account_id: Str) -> Text {
-  row.required(find_name(edit tx, account_id))
-}
 
 // ## What a courier may reach
 

@@ -9,6 +9,7 @@ import server/http { Anyone, NoLimit, Request, Response, SignedIn }
 import server/members { Member }
 import server/members_sql
 import server/password_reset
+import server/row
 import server/verbs { Verbs }
 import ./access { Registrar, Role }
 import ./database { accounts }
@@ -66,7 +67,7 @@ fn add_account(registrar: Registrar, edit tx: Tx, new: NewAccount) -> Response {
 // For a forgotten password. It ends the account's sessions, and returns a new code to hand over.
 fn reset(registrar: Registrar, edit tx: Tx, id: Str) -> Response {
   members.set_password(edit tx, id, members.no_password(), members.as_staff(registrar), accounts)
-  invite(registrar, edit tx, access.name_of(edit tx, id), 200) catch e {
+  invite(registrar, edit tx, name_of(edit tx, id), 200) catch e {
     // The library won't invite a disabled member, and says that their name is taken.
     if e.server_kind() is :name_taken {
       fail error.conflict("enable the account first", code: "disabled")
@@ -127,4 +128,13 @@ fn disable(registrar: Registrar, edit tx: Tx, id: Str) {
 
 fn enable(registrar: Registrar, edit tx: Tx, id: Str) {
   members.enable(edit tx, id, permission_over(registrar, id), accounts)
+}
+
+pub fn find_name(edit tx: Tx, account_id: Str) -> Text? {
+  tx.one<Text>("select name from {members_sql.member_names()} where id = {account_id}")
+}
+
+// An account keeps its name for good, so a record can be signed with it.
+pub fn name_of(edit tx: Tx, account_id: Str) -> Text {
+  row.required(find_name(edit tx, account_id))
 }

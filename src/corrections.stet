@@ -9,6 +9,7 @@ import server/row
 import server/row_ids { Id }
 import server/verbs { Verbs }
 import ./access { Corrections, Registrar }
+import ./accounts
 import ./fields { Instant, Name, Note, Paging }
 import ./history { Changes, History, Stay }
 import ./pieces
@@ -105,7 +106,7 @@ fn correct(registrar: Registrar, edit tx: Tx, id: Int, new: NewCorrection) -> Cr
   claim before NewCorrection.changes_to(given, _, _, name) {
     given == new
       and NewCorrection.check(new) returned _
-      and (last access.name_of(_, registrar.id) returned found and found == name)
+      and (last accounts.name_of(_, registrar.id) returned found and found == name)
   }
 
   // They're worked out from the history that they're then made to.
@@ -121,7 +122,7 @@ fn correct(registrar: Registrar, edit tx: Tx, id: Int, new: NewCorrection) -> Cr
   claim before keep_record(_, _, piece_id, reason, name, difference) {
     piece_id == id
       and reason == new.reason
-      and (last access.name_of(_, registrar.id) returned found and found == name)
+      and (last accounts.name_of(_, registrar.id) returned found and found == name)
       and (last stays.correct returned made and made == difference)
   }
 
@@ -130,7 +131,7 @@ fn correct(registrar: Registrar, edit tx: Tx, id: Int, new: NewCorrection) -> Cr
   place_ids = new.amend.filter_map(each => each.place_id) + new.add.map(each => each.place_id)
   for place_id in Set.of(place_ids) { places.check_exists(registrar, edit tx, place_id) }
 
-  name = access.name_of(edit tx, registrar.id)
+  name = accounts.name_of(edit tx, registrar.id)
   var new_ids = List<Int>()
   for _ in new.add { new_ids.push(stays.new_id(edit tx)) }
 

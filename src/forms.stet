@@ -6,6 +6,7 @@ import server/http
 import server/row_ids
 import server/verbs { Verbs }
 import ./access { Registrar }
+import ./accounts
 import ./corrections { Correction }
 import ./fields { Instant, Name, Note, Storable }
 import ./form_rules { Form, Obstacle }
@@ -104,11 +105,12 @@ fn enter(registrar: Registrar, edit tx: Tx, new: NewForm) -> Answer {
   claim before stays.enter_form(_, _, _, form) {
     NewForm.check(new, _, _) returned _
       and stays.enter_form never called
-      and (last access.name_of(_, registrar.id) returned name and is_as_sent(new, name, form))
+      and (last accounts.name_of(_, registrar.id) returned name and is_as_sent(new, name, form))
   }
 
   claim before corrections.keep_record(_, _, _, reason, name, _) {
-    reason == new.reason and (last access.name_of(_, registrar.id) returned found and found == name)
+    reason == new.reason
+      and (last accounts.name_of(_, registrar.id) returned found and found == name)
   }
 
   // It's only said to be entered if it has as many corrections as pieces.
@@ -117,7 +119,7 @@ fn enter(registrar: Registrar, edit tx: Tx, new: NewForm) -> Answer {
   }
 
   new.check(registrar, edit tx)
-  name = access.name_of(edit tx, registrar.id)
+  name = accounts.name_of(edit tx, registrar.id)
   ids = pieces.ids_by_number(registrar, edit tx, new.accession_numbers)
   outcomes = stays.enter_form(registrar, edit tx, ids.values(), new.signed_by(name))
 

@@ -4,6 +4,7 @@ import server/db { Tx }
 import server/http { Created }
 import server/verbs { Verbs }
 import ./access { Registrar }
+import ./accounts
 import ./fields { Instant, Name, Note }
 import ./history { Stay }
 import ./pieces
@@ -27,7 +28,7 @@ fn record_move(registrar: Registrar, edit tx: Tx, id: Int, new: NewMove) -> Crea
       and next.note == new.note
       and next.arrived_at == (new.at else next.arrived_at)
       and next.moved_by == (new.moved_by else next.recorded_by)
-      and (last access.name_of(_, registrar.id) returned name and next.recorded_by == name)
+      and (last accounts.name_of(_, registrar.id) returned name and next.recorded_by == name)
   }
 
   _ = pieces.find(registrar, edit tx, id)
@@ -35,7 +36,7 @@ fn record_move(registrar: Registrar, edit tx: Tx, id: Int, new: NewMove) -> Crea
   arrived_at = new.at else Clock.now()
   fields.check_has_happened("at", arrived_at)
 
-  recorded_by = access.name_of(edit tx, registrar.id)
+  recorded_by = accounts.name_of(edit tx, registrar.id)
   next = Stay {
     place_id: new.place_id,
     arrived_at,

@@ -8,6 +8,7 @@ import server/http { Created, MaybeStaff }
 import server/row
 import server/verbs { Verbs }
 import ./access { OnTrip, Registrar, Trip }
+import ./accounts
 import ./fields { Instant, Note, Paging, Storable }
 import ./history { Stay }
 import ./pieces { Piece }
@@ -34,7 +35,11 @@ data NewTrip is Json {
 
 fn add_trip(registrar: Registrar, edit tx: Tx, new: NewTrip) -> Created<Trip> {
   error.check(new.starts_at < new.ends_at, "a trip has to end after it starts")
-  _ = error.check_field("courier_id", access.find_name(edit tx, new.courier_id), "isn't an account")
+  _ = error.check_field(
+    "courier_id",
+    accounts.find_name(edit tx, new.courier_id),
+    "isn't an account",
+  )
   _ = error.check_field(
     "piece_id",
     tx.find<Piece>(access.pieces(registrar), new.piece_id),
@@ -96,7 +101,7 @@ fn record_arrival(courier: OnTrip, edit tx: Tx, arrival: Arrival) -> Created<Sta
     next.arrived_at == (arrival.at else next.arrived_at)
       and next.note == arrival.note
       and next.moved_by == next.recorded_by
-      and (last access.name_of(_, courier.trip.courier_id) returned name
+      and (last accounts.name_of(_, courier.trip.courier_id) returned name
         and next.recorded_by == name)
   }
 
@@ -109,7 +114,7 @@ fn record_arrival(courier: OnTrip, edit tx: Tx, arrival: Arrival) -> Created<Sta
     )
   }
 
-  name = access.name_of(edit tx, courier.trip.courier_id)
+  name = accounts.name_of(edit tx, courier.trip.courier_id)
   next = Stay {
     place_id: courier.trip.place_id,
     arrived_at,
