@@ -9,6 +9,7 @@ import server/row_ids { Id }
 import server/tables
 import server/verbs
 import ./request_checks
+import ./trip_end
 
 // In order of rank, since the library knows a role by its number. An admin is a registrar who can
 // also manage other registrars' accounts, and disable or enable other admins.
@@ -102,31 +103,10 @@ fn every_trip() -> sql.Rows<Trip> {
 
 pub fn described_trips(_: Registrar) -> sql.Rows<Trip> { every_trip() }
 
-// Returns the caller's trips that are under way or still to come. A trip is over at `ends_at`, or
-// once one of its piece's stays at a borrower has ended since it began, in either of these ways:
-// - The piece came home. Its next stay, even across a gap, isn't at a borrower.
-// - It left the trip's own borrower. A correction can split a stay there in two, and the piece
-//   hasn't left in between.
-//
-// `offset 0` has Postgres look at each trip's own stays. Given thousands of trips, it would
-// otherwise compare each with every piece's.
+// Returns the caller's trips that are under way or still to come.
 pub fn own_trips(caller: http.SignedIn<Text>) -> sql.Rows<Trip> {
-  borrowers = Places.rows().read_only().where("kind = 'loan'")
-  """
-    select * from {every_trip()} trip
-    where courier_id = {caller.id} and ends_at > {Clock.now()} and not exists (
-      select from {Stays.rows()} loan
-      left join lateral (
-        select place_id, arrived_at from {Stays.rows()} later
-        where later.piece_id = loan.piece_id and later.arrived_at >= loan.left_at
-        order by later.arrived_at limit 1) next on true
-      where loan.piece_id = trip.piece_id and loan.left_at > trip.starts_at and (
-        loan.place_id in (select id from {borrowers})
-          and next.place_id not in (select id from {borrowers})
-        or loan.place_id = trip.place_id
-          and (next.place_id, next.arrived_at) is distinct from (loan.place_id, loan.left_at))
-      offset 0)
-    """
+  own = every_trip().where("courier_id = {caller.id}")
+  trip_end.not_over(own, Stays.rows().read_only(), Places.rows().read_only())
 }
 
 fn trips_under_way(caller: http.SignedIn<Text>) -> sql.Rows<Trip> {

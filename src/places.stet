@@ -37,3 +37,7 @@ fn list_places(registrar: Registrar, paging: Paging) -> Page<Place> {
 pub fn check_exists(registrar: Registrar, edit tx: Tx, id: Int, field: Str = "place_id") {
   _ = error.check_field(field, tx.find<Place>(access.places(registrar), id), "isn't a place")
 }
+
+pub fn borrowers_among(rows: sql.Rows<Places>) -> sql.Rows<Places> {
+  rows.where("kind = {Kind.loan}")
+}

@@ -45,7 +45,7 @@ fn add_trip(registrar: Registrar, edit tx: Tx, new: NewTrip) -> Created<Trip> {
     tx.find<Piece>(access.pieces(registrar), new.piece_id),
     "isn't a piece",
   )
-  borrowers = access.places(registrar).where("kind = {places.Kind.loan}")
+  borrowers = places.borrowers_among(access.places(registrar).read_only())
   _ = error.check_field("place_id", tx.find<Place>(borrowers, new.place_id), "isn't a borrower")
 
   id = row.required(tx.execute_one<Int>("""
