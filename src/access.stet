@@ -10,6 +10,7 @@ import server/tables
 import server/verbs
 import ./request_checks
 import ./trip_end
+import ./trip_view { Trip }
 
 // In order of rank, since the library knows a role by its number. An admin is a registrar who can
 // also manage other registrars' accounts, and disable or enable other admins.
@@ -78,27 +79,12 @@ pub fn trips(_: Registrar) -> sql.Writable<Trips, sql.Everyone> { Trips.rows() }
 
 // ## What a courier may reach
 
-// A trip with the names of its piece and its borrower, which a courier can't look up.
-pub data Trip is Json, Row {
-  id: Id<Trips>,
-  courier_id: Text,
-  piece_id: Int,
-  accession_number: Text,
-  title: Text,
-  place_id: Int,
-  place: Text,
-  starts_at: Moment,
-  ends_at: Moment,
-}
-
 fn every_trip() -> sql.Rows<Trip> {
-  """
-    select trip.id, courier_id, piece_id, accession_number, title, place_id, place.name as place,
-      starts_at, ends_at
-    from {Trips.rows()} trip
-    join {Pieces.rows()} piece on piece.id = trip.piece_id
-    join {Places.rows()} place on place.id = trip.place_id
-    """
+  trip_view.described(
+    Trips.rows().read_only(),
+    Pieces.rows().read_only(),
+    Places.rows().read_only(),
+  )
 }
 
 pub fn described_trips(_: Registrar) -> sql.Rows<Trip> { every_trip() }

@@ -1,8 +1,9 @@
 // When a trip is over. That goes by the history as it stands, so a correction can end a trip or
 // reopen it.
 import sql { Row }
-import ./access { Places, Stays, Trip }
+import ./access { Places, Stays }
 import ./places
+import ./trip_view { Trip }
 
 // The end of a stay, and what the piece did next.
 data StayEnd is Row {

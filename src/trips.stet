@@ -7,13 +7,14 @@ import server/db { Page, Tx }
 import server/http { Created, MaybeStaff }
 import server/row
 import server/verbs { Verbs }
-import ./access { OnTrip, Registrar, Trip }
+import ./access { OnTrip, Registrar }
 import ./accounts
 import ./fields { Instant, Note, Paging, Storable }
 import ./history { Stay }
 import ./pieces { Piece }
 import ./places { Place }
 import ./stays { StayView }
+import ./trip_view { Trip }
 import ./whereabouts
 
 pub fn add_routes(edit router: http.Router<Text>) {
