@@ -1,5 +1,10 @@
 // Who is calling, and which rows they may reach. A statement takes each table from one of these
 // functions, so a handler can't use a table without a caller who may.
+//
+// Each part has a kind of caller that a courier can be. They're parts, and not modules, so that the
+// whole tables stay private.
+part access/on_trip, access/place_viewer
+
 import error
 import json { Json }
 import sql { Row }
@@ -77,8 +82,6 @@ pub Trips is row_ids.Table {
 
 pub fn trips(_: Registrar) -> sql.Writable<Trips, sql.Everyone> { Trips.rows() }
 
-// ## What a courier may reach
-
 fn every_trip() -> sql.Rows<Trip> {
   trip_view.described(
     Trips.rows().read_only(),
@@ -97,78 +100,4 @@ pub fn own_trips(caller: http.SignedIn<Text>) -> sql.Rows<Trip> {
 
 fn trips_under_way(caller: http.SignedIn<Text>) -> sql.Rows<Trip> {
   own_trips(caller).where("starts_at <= {Clock.now()}")
-}
-
-// The courier of the trip in the path, while it's under way. Anyone else gets 404.
-pub check OnTrip { pub readonly trip: Trip }
-
-pub data TripInPath { id: Int }
-
-pub OnTrip is verbs.Caller<Text> {
-  checks = ["on_trip"]
-
-  fn admit(take by: http.SignedIn<Text>, given: TripInPath, edit tx: Tx) -> OnTrip {
-    OnTrip { trip: error.found(tx.find<Trip>(trips_under_way(by), given.id)) }
-  }
-}
-
-pub fn OnTrip.stays(self) -> sql.Rows<Stays> {
-  Stays.rows().read_only().where("piece_id = {@trip.piece_id}")
-}
-
-// For the name of the place where their piece is.
-pub fn OnTrip.places(self) -> sql.Rows<Places> { Places.rows().read_only() }
-
-// Someone who may look into the place in the path: a registrar, or a courier with a trip there
-// that's under way. Anyone else gets 403, whatever else is wrong with their request.
-pub check PlaceViewer { reach: Reach }
-
-type Reach = everything | shipment(Shipment)
-
-// A borrower may hold other pieces too, and a courier sees only those that they're traveling with.
-data Shipment { place_id: Int, piece_ids: List<Int> }
-
-pub data PlaceInPath { id: http.Later<Int>, request: http.Request }
-
-pub PlaceViewer is verbs.Caller<Text> {
-  checks = ["registrar_or_on_trip_there"]
-
-  fn admit(take by: http.MaybeStaff<Text>, given: PlaceInPath, edit tx: Tx) -> PlaceViewer {
-    reach: Reach = if by.staff is not none {
-      :everything
-    } else {
-      place_id = given.id.read() catch _ { fail not_allowed() }
-      :shipment(find_shipment(by.caller, edit tx, place_id) else fail not_allowed())
-    }
-
-    request_checks.check_admitted(given.request)
-    PlaceViewer { reach }
-  }
-}
-
-fn find_shipment(courier: http.SignedIn<Text>, edit tx: Tx, place_id: Int) -> Shipment? {
-  under_way = trips_under_way(courier)
-  _ = try tx.one<Int>("select id from {under_way} where place_id = {place_id} limit 1")
-  Shipment { place_id, piece_ids: tx.all<Int>("select piece_id from {under_way}") }
-}
-
-// In the library's words for a role that's too low.
-fn not_allowed() -> error.Error { error.forbidden("this isn't allowed") }
-
-pub fn PlaceViewer.places(self) -> sql.Rows<Places> {
-  all = Places.rows().read_only()
-  :shipment(own) = @reach else return all
-  all.where("id = {own.place_id}")
-}
-
-pub fn PlaceViewer.pieces(self) -> sql.Rows<Pieces> {
-  all = Pieces.rows().read_only()
-  :shipment(own) = @reach else return all
-  all.where("id = any({own.piece_ids})")
-}
-
-pub fn PlaceViewer.stays(self) -> sql.Rows<Stays> {
-  all = Stays.rows().read_only()
-  :shipment(own) = @reach else return all
-  all.where("place_id = {own.place_id} and piece_id = any({own.piece_ids})")
 }
