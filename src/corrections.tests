@@ -2,7 +2,8 @@ import keys { KeyChecks }
 import tasks
 import server/scenarios { Reply, TestClient }
 import server/test_db
-import ./scenes { Gallery, day, move, place_at, with_gallery }
+import ./dates { day }
+import ./scenes { Gallery, everything_stored, move, place_at, with_gallery }
 
 with scenarios
 with Keys, KeyChecks = scenes.fake_keys()
@@ -24,10 +25,6 @@ fn send(client: TestClient, piece: Int, edits: Str) -> Reply {
 
 fn addition(place: Int, from: Moment, to: Moment) -> Text {
   "<'place_id':{place},'arrived_at':'{from}','left_at':'{to}'>"
-}
-
-fn everything_stored() -> List<List<Text?>> {
-  test_db.rows("select * from stay order by id") + test_db.rows("select * from correction")
 }
 
 test "a late form puts a visit to the lab in the middle of a stay" {

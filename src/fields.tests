@@ -2,7 +2,8 @@ import json
 import keys { KeyChecks }
 import sql
 import server/scenarios
-import ./scenes { day, log_in, move, with_server }
+import ./dates { day, feb_1 }
+import ./scenes { log_in, move, try_add_piece, try_add_place, with_server }
 
 with scenarios
 with Keys, KeyChecks = scenes.fake_keys()
@@ -77,14 +78,6 @@ pub fn is_listed_as_invisible(c: Char) -> Bool {
   }
 }
 
-fn try_add_piece(desk: scenarios.TestClient, number: Str) -> scenarios.Reply {
-  desk.post("/pieces", json.object().put("accession_number", number).put("title", "Study").finish())
-}
-
-fn try_add_place(desk: scenarios.TestClient, name: Str) -> scenarios.Reply {
-  desk.post("/places", json.object().put("name", name).put("kind", "storage").finish())
-}
-
 fn expect_refused(reply: scenarios.Reply, field: Str) {
   expect reply.status() == 400 and reply.text_at("field") == field
 }
@@ -146,7 +139,7 @@ test "a NUL gets 400 and its field, even if the change wouldn't fit the history"
     again = json.object().put("place_id", g.vault).put("note", "\u{0}").finish()
     expect_refused(g.desk.post("{path}/moves", again), "note")
     correction = """
-      \{"reason":"Form\\u0000","add":[\{"place_id":{g.hall},"arrived_at":"{day(32)}"}]}
+      \{"reason":"Form\\u0000","add":[\{"place_id":{g.hall},"arrived_at":"{feb_1}"}]}
       """
     expect_refused(g.desk.post("{path}/corrections", correction), "reason")
 

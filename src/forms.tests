@@ -3,26 +3,14 @@ import sql
 import tasks
 import server/scenarios { Reply, TestClient, anonymous }
 import server/test_db
-import ./scenes { Gallery, day, move, place_at }
+import ./dates {
+  day, jan_1, feb_1, feb_10, mar_1, mar_3, mar_4, mar_5, apr_1, apr_3, apr_5, jun_1, jun_2, jul_1,
+  jul_2, jul_3,
+}
+import ./scenes { Gallery, arrive, everything_stored, move, place_at }
 
 with scenarios
 with Keys, KeyChecks = scenes.fake_keys()
-
-// Days of 2020.
-const jan_1 = day(1)
-const feb_1 = day(32)
-const feb_10 = day(41)
-const mar_1 = day(61)
-const mar_3 = day(63)
-const mar_4 = day(64)
-const mar_5 = day(65)
-const apr_1 = day(92)
-const apr_3 = day(94)
-const apr_5 = day(96)
-const jun_1 = day(153)
-const jun_2 = day(154)
-const jul_1 = day(183)
-const jul_3 = day(185)
 
 // The scene is also given a registrar, rita. The gallery's own desk is the admin's.
 fn with_rita(scene: fn(Gallery, TestClient)) {
@@ -76,11 +64,6 @@ fn in_the_way(reply: Reply) -> Text {
   })
 
   listed.join(", ")
-}
-
-fn everything_stored() -> List<List<Text?>> {
-  test_db.rows("select * from stay order by id")
-    + test_db.rows("select * from correction order by id")
 }
 
 test "a form puts a visit to the lab in the middle of a stay, as one correction" {
@@ -382,7 +365,7 @@ test "a form, a move and a correction of the same stays take turns" {
     amendment = `{"reason":"Damage","amend":[{"id":2,"note":"Torn"}]}`
     statuses = simulate(only: [], () => tasks.map_index(3, i => match i {
       0 => send(rita, form("A B", g.lab, jul_1, jul_3)).status()
-      1 => move(g.desk, b, g.vault, day(184)).status()
+      1 => move(g.desk, b, g.vault, jul_2).status()
       else => g.desk.post("/pieces/{a}/corrections", amendment).status()
     }))
 
@@ -402,7 +385,7 @@ test "an arrival that's sent with the form for the piece's return can't take it 
     trip = scenes.try_add_trip(g, id, day(11), Clock.now() + 24h).int_at("id")
     statuses = simulate(only: [], () => tasks.map_index(2, i => {
       if i == 0 { return send(rita, form("1921.4", g.vault, day(21))).status() }
-      cleo.post("/trips/{trip}/arrival", json.object().put("at", day(22)).finish()).status()
+      arrive(cleo, trip, day(22)).status()
     }))
 
     expect statuses == [201, 404] or statuses == [201, 409]

@@ -6,7 +6,8 @@ import server/request_search
 import server/scenarios { TestClient, anonymous }
 import server/test_db
 import server/two_worlds
-import ./scenes { Gallery, day, move, with_gallery, with_server }
+import ./dates { day }
+import ./scenes { Gallery, arrive, move, with_gallery, with_server }
 
 with scenarios
 with Keys, KeyChecks = scenes.fake_keys()
@@ -135,7 +136,7 @@ test "a courier can't tell where a piece is unless they're traveling with it now
 
     for trip in 1..=3 {
       _ = cleo.get("/trips/{trip}/location")
-      _ = cleo.post("/trips/{trip}/arrival", json.object().put("at", day(2)).finish())
+      _ = arrive(cleo, trip, day(2))
     }
   })
 }
@@ -157,9 +158,7 @@ test "a courier can't tell where their piece was before, or what was noted about
       () => g.desk.post("/pieces/{g.piece}/corrections", body),
     )
 
-    for n in 1..=6 {
-      _ = cleo.post("/trips/1/arrival", json.object().put("at", day(n)).finish())
-    }
+    for n in 1..=6 { _ = arrive(cleo, 1, day(n)) }
   })
 }
 

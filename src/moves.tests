@@ -3,7 +3,8 @@ import keys { KeyChecks }
 import tasks
 import server/scenarios
 import server/test_db
-import ./scenes { day, move, with_gallery }
+import ./dates { day, mar_3, mar_5 }
+import ./scenes { move, with_gallery }
 
 with scenarios
 with Keys, KeyChecks = scenes.fake_keys()
@@ -109,8 +110,8 @@ test "a key that's reused for a different move is refused" {
   with_gallery(g => {
     _ = move(g.desk, g.piece, g.vault, day(1))
     desk = g.desk.with_header("idempotency-key", "form 17")
-    expect move(desk, g.piece, g.lab, day(63)).status() == 201
-    reused = move(desk, g.piece, g.vault, day(65))
+    expect move(desk, g.piece, g.lab, mar_3).status() == 201
+    reused = move(desk, g.piece, g.vault, mar_5)
     expect reused.status() == 409 and reused.text_at("code") == "key_reused"
     expect stored_stays().size == 2 and scenes.place_at(g.desk, g.piece, Clock.now()) == g.lab
   })

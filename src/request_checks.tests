@@ -2,7 +2,8 @@ import json
 import keys { KeyChecks }
 import server/scenarios { Reply, anonymous }
 import server/test_db
-import ./scenes { day, move, with_gallery }
+import ./dates { day, mar_1 }
+import ./scenes { move, with_gallery }
 
 with scenarios
 with Keys, KeyChecks = scenes.fake_keys()
@@ -177,7 +178,7 @@ test "a question in a body is refused, after the caller and the query are checke
 test "a change with a field that it doesn't take isn't made" {
   with_gallery(g => {
     (id, cleo) = scenes.add_person(g.desk, "cleo", "courier")
-    trip = scenes.try_add_trip(g, id, day(61), Clock.now() + 24h).int_at("id")
+    trip = scenes.try_add_trip(g, id, mar_1, Clock.now() + 24h).int_at("id")
     expect_unknown(g.desk.call("DELETE", "/trips/{trip}", `{"dry_run": true}`), "dry_run")
     for action in ["disable", "reset"] {
       expect_unknown(g.desk.post("/accounts/{id}/{action}", `{"x": 1}`), "x")

@@ -39,13 +39,21 @@ pub fn log_in(name: Str) -> TestClient {
   as_user(name).with_login(try_log_in(name, password_of(name)))
 }
 
+pub fn try_add_place(client: TestClient, name: Str, kind: Str = "gallery") -> Reply {
+  client.post("/places", json.object().put("name", name).put("kind", kind).finish())
+}
+
 pub fn add_place(client: TestClient, name: Str, kind: Str = "gallery") -> Int {
-  client.post("/places", json.object().put("name", name).put("kind", kind).finish()).int_at("id")
+  try_add_place(client, name, kind).int_at("id")
+}
+
+pub fn try_add_piece(client: TestClient, number: Str) -> Reply {
+  body = json.object().put("accession_number", number).put("title", "Study {number}").finish()
+  client.post("/pieces", body)
 }
 
 pub fn add_piece(client: TestClient, number: Str) -> Int {
-  body = json.object().put("accession_number", number).put("title", "Study {number}").finish()
-  client.post("/pieces", body).int_at("id")
+  try_add_piece(client, number).int_at("id")
 }
 
 // A signed-in registrar, one piece that has no history yet, and a place of each kind.
@@ -64,9 +72,6 @@ pub fn new_gallery() -> Gallery {
 }
 
 pub fn with_gallery(scene: fn(Gallery)) { with_server(() => scene(new_gallery())) }
-
-// Returns the start of a day in January 2020.
-pub fn day(n: Int) -> Moment { Moment.from_seconds(1_577_836_800) + 24h * (n - 1) }
 
 pub fn move(client: TestClient, piece: Int, place: Int, at: Moment) -> Reply {
   body = json.object().put("place_id", place).put("at", at).finish()
@@ -111,4 +116,13 @@ pub fn try_add_trip(g: Gallery, courier_id: Str, starts_at: Moment, ends_at: Mom
     .put("starts_at", starts_at)
     .put("ends_at", ends_at)
   g.desk.post("/trips", body.finish())
+}
+
+pub fn arrive(courier: TestClient, trip: Int, at: Moment) -> Reply {
+  courier.post("/trips/{trip}/arrival", json.object().put("at", at).finish())
+}
+
+pub fn everything_stored() -> List<List<Text?>> {
+  test_db.rows("select * from stay order by id")
+    + test_db.rows("select * from correction order by id")
 }

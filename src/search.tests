@@ -1,7 +1,8 @@
 import keys { KeyChecks }
 import unicode
 import server/scenarios
-import ./scenes { Gallery, day, move, with_gallery }
+import ./dates { day, feb_1, mar_1, mar_3, apr_1, jun_1 }
+import ./scenes { Gallery, move, with_gallery }
 
 with scenarios
 with Keys, KeyChecks = scenes.fake_keys()
@@ -165,7 +166,7 @@ test "a move says where it came from, even across a gap" {
 
 test "a room's moves show a piece that left at 9:00, and reached the next at 9:30" {
   with_gallery(g => {
-    nine = day(63) + 9h
+    nine = mar_3 + 9h
     _ = move(g.desk, g.piece, g.vault, day(1))
     _ = move(g.desk, g.piece, g.lab, nine + 30m)
     amendment = json.object().put("id", 1).put("left_at", nine).finish()
@@ -193,12 +194,12 @@ test "a piece that left a room is found there only once it has arrived elsewhere
     expect g.desk.post("/pieces/{g.piece}/corrections", ended).status() == 201
     expect g.found("place_id={g.vault}") == [1]
 
-    _ = move(g.desk, g.piece, g.lab, day(153))
-    query = "place_id={g.vault}&since={day(32)}"
+    _ = move(g.desk, g.piece, g.lab, jun_1)
+    query = "place_id={g.vault}&since={feb_1}"
     found = g.desk.get("/moves?{query}")
     expect scenes.listed(found, "id") == [2] and found.int_at("items.0.from_place_id") == g.vault
-    expect found.text_at("items.0.left_at") == "{day(61)}"
-    expect g.found("{query}&before={day(92)}") == []
+    expect found.text_at("items.0.left_at") == "{mar_1}"
+    expect g.found("{query}&before={apr_1}") == []
   })
 }
 

@@ -4,7 +4,8 @@ import json { Json }
 import keys { KeyChecks }
 import server/scenarios { TestClient }
 import server/test_db
-import ./scenes { day, with_gallery }
+import ./dates { day }
+import ./scenes { with_gallery }
 
 with scenarios
 with Keys, KeyChecks = scenes.fake_keys()

@@ -1,7 +1,8 @@
 import keys { KeyChecks }
 import tasks
 import server/scenarios { wait }
-import ./scenes { Gallery, add_person, day, move, place_at, try_add_trip, with_gallery }
+import ./dates { day, feb_1, mar_1, mar_2, mar_3, mar_15, apr_1, apr_2, apr_3 }
+import ./scenes { Gallery, add_person, arrive, move, place_at, try_add_trip, with_gallery }
 
 with scenarios
 with Keys, KeyChecks = scenes.fake_keys()
@@ -17,13 +18,12 @@ test "a courier sees their piece, and records its arrival at the borrower" {
     _ = move(g.desk, scenes.add_piece(g.desk, "1987.12"), g.hall, day(1))
     expect cleo.get("/trips/{trip}/location").text_at("place") == "Vault"
 
-    arrive = "/trips/{trip}/arrival"
     for (at, code) in [(day(5) - 1us, "before_trip"), (Clock.now() + 1m, "future")] {
-      expect cleo.post(arrive, json.object().put("at", at).finish()).text_at("code") == code
+      expect arrive(cleo, trip, at).text_at("code") == code
     }
 
-    expect cleo.post(arrive, json.object().put("at", day(5)).finish()).status() == 201
-    expect cleo.post(arrive, `{}`).text_at("code") == "already_there"
+    expect arrive(cleo, trip, day(5)).status() == 201
+    expect cleo.post("/trips/{trip}/arrival", `{}`).text_at("code") == "already_there"
     expect place_at(g.desk, g.piece, day(5)) == g.borrower
     expect cleo.get("/trips/{trip}/location").text_at("place") == "Harbor Museum"
     expect g.desk.get("/moves?person=cleo").int_at("items.size") == 1
@@ -117,7 +117,7 @@ test "when a courier and a desk move a piece at the same instant, one succeeds" 
     trip = try_add_trip(g, id, day(1), Clock.now() + 1h).int_at("id")
     statuses = tasks.map_index(2, i => {
       if i == 0 { return move(g.desk, g.piece, g.lab, day(2)).status() }
-      cleo.post("/trips/{trip}/arrival", json.object().put("at", day(2)).finish()).status()
+      arrive(cleo, trip, day(2)).status()
     })
 
     expect statuses.sorted() == [201, 409]
@@ -125,10 +125,6 @@ test "when a courier and a desk move a piece at the same instant, one succeeds" 
 }
 
 // ## A piece that has left the borrower
-
-fn arrive(courier: scenarios.TestClient, trip: Int, at: Moment) -> scenarios.Reply {
-  courier.post("/trips/{trip}/arrival", json.object().put("at", at).finish())
-}
 
 // Cleo's trip is trip 1, from day 11. The piece is in the vault from day 1, which is stay 1, and at
 // the borrower from day 12, which is stay 2.
@@ -262,16 +258,6 @@ test "a courier who calls just as the piece leaves can't move it, or see where i
 }
 
 // ## A piece that has come home from any borrower
-
-// Days of 2020.
-const feb_1 = day(32)
-const mar_1 = day(61)
-const mar_2 = day(62)
-const mar_3 = day(63)
-const mar_15 = day(75)
-const apr_1 = day(92)
-const apr_2 = day(93)
-const apr_3 = day(94)
 
 // Cleo's trip is trip 1, to Harbor Museum from March 1. The piece is in the vault from January 1,
 // which is stay 1. The scene is also given another borrower, Lake Museum.

@@ -2,7 +2,8 @@ import keys { KeyChecks }
 import tasks
 import time
 import server/scenarios { Reply, TestClient, anonymous }
-import ./scenes { Gallery, day, move, pieces_in, place_at, with_gallery }
+import ./dates { day, mar_1, mar_2, mar_3 }
+import ./scenes { Gallery, arrive, move, pieces_in, place_at, with_gallery }
 
 with scenarios
 with Keys, KeyChecks = scenes.fake_keys()
@@ -101,10 +102,6 @@ test "the earliest and latest times that can be written are answered" {
 
 // ## A courier's list
 
-const mar_1 = day(61)
-const mar_2 = day(62)
-const mar_3 = day(63)
-
 // Pieces A, B and C are in the vault from January 1. The gallery's borrower is Harbor Museum.
 data Shipment { g: Gallery, a: Int, b: Int, c: Int, lake: Int, cleo: TestClient, cleo_id: Text }
 
@@ -129,11 +126,6 @@ fn Shipment.send(self, piece: Int, to: Int) -> Int {
 
 fn Shipment.send_all(self) -> List<Int> { [@a, @b, @c].map(piece => @send(piece, @g.borrower)) }
 
-fn Shipment.arrive(self, trip: Int, at: Moment) {
-  body = json.object().put("at", at).finish()
-  expect @cleo.post("/trips/{trip}/arrival", body).status() == 201
-}
-
 fn Shipment.harbor(self) -> Text { "/places/{@g.borrower}/contents" }
 
 fn pieces_on(page: Reply) -> List<Int> { scenes.listed(page, "piece_id") }
@@ -144,8 +136,8 @@ test "a courier lists the pieces that have arrived, now or at an instant, as a r
     empty = s.cleo.get(s.harbor())
     expect empty.status() == 200 and pieces_on(empty) == []
 
-    s.arrive(trips[2], mar_2)
-    s.arrive(trips[0], mar_3)
+    expect arrive(s.cleo, trips[2], mar_2).status() == 201
+    expect arrive(s.cleo, trips[0], mar_3).status() == 201
     expect pieces_on(s.cleo.get(s.harbor())) == [s.a, s.c]
     expect s.cleo.get(s.harbor()).body == s.g.desk.get(s.harbor()).body
 
@@ -228,7 +220,7 @@ test "only a trip that's under way opens a borrower's list, or puts its piece on
 test "a courier with trips to two borrowers gets each one's pieces" {
   with_shipment(s => {
     trips = [s.send(s.a, s.g.borrower), s.send(s.b, s.g.borrower), s.send(s.c, s.lake)]
-    for trip in trips { s.arrive(trip, mar_2) }
+    for trip in trips { expect arrive(s.cleo, trip, mar_2).status() == 201 }
     expect pieces_on(s.cleo.get(s.harbor())) == [s.a, s.b]
     expect pieces_on(s.cleo.get("/places/{s.lake}/contents")) == [s.c]
   })
@@ -239,7 +231,7 @@ test "a courier's piece is listed once, whichever trip it's on and whenever it c
     _ = move(s.g.desk, s.a, s.g.borrower, day(10))
     _ = move(s.g.desk, s.a, s.g.vault, day(20))
     _ = s.send(s.a, s.g.borrower)
-    s.arrive(s.send(s.a, s.g.borrower), mar_2)
+    expect arrive(s.cleo, s.send(s.a, s.g.borrower), mar_2).status() == 201
     _ = s.send(s.b, s.lake)
     _ = move(s.g.desk, s.b, s.g.borrower, mar_2)
 
@@ -279,7 +271,7 @@ test "a registrar who's on a trip still lists every piece in every place" {
 test "a courier who lists a borrower just as a piece leaves isn't shown that it left" {
   has_another_trip = each(false, true)
   with_shipment(s => {
-    s.arrive(s.send(s.a, s.g.borrower), mar_2)
+    expect arrive(s.cleo, s.send(s.a, s.g.borrower), mar_2).status() == 201
     if has_another_trip { _ = s.send(s.b, s.g.borrower) }
     path = "{s.harbor()}?at={mar_2}"
     before = s.cleo.get(path)
