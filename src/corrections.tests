@@ -3,6 +3,7 @@ import tasks
 import server/scenarios { Reply, TestClient }
 import server/test_db
 import ./dates { day }
+import ./paperwork { SentStay, addition, ending, reopening, try_correct }
 import ./scenes { Gallery, everything_stored, move, place_at, with_gallery }
 
 with scenarios
@@ -17,20 +18,10 @@ fn with_two_stays(scene: fn(Gallery)) {
   })
 }
 
-// `edits` is the rest of the body, with ' for each quote and <…> for each inner object.
-fn send(client: TestClient, piece: Int, edits: Str) -> Reply {
-  members = edits.replace("'", `"`).replace("<", `{`).replace(">", `}`)
-  client.post("/pieces/{piece}/corrections", `{"reason":"Late form",` + members + `}`)
-}
-
-fn addition(place: Int, from: Moment, to: Moment) -> Text {
-  "<'place_id':{place},'arrived_at':'{from}','left_at':'{to}'>"
-}
-
 test "a late form puts a visit to the lab in the middle of a stay" {
   with_two_stays(g => {
-    added = [addition(g.lab, day(3), day(5)), addition(g.vault, day(5), day(10))].join(",")
-    reply = send(g.desk, g.piece, "'amend':[<'id':1,'left_at':'{day(3)}'>],'add':[{added}]")
+    added = [addition(g.lab, day(3), day(5)), addition(g.vault, day(5), day(10))]
+    reply = try_correct(g.desk, g.piece, amend: [ending(1, day(3))], add: added)
     expect reply.status() == 201
 
     expected = [(2, g.vault), (3, g.lab), (4, g.lab), (5, g.vault), (9, g.vault), (10, g.hall)]
@@ -48,8 +39,8 @@ test "a late form puts a visit to the lab in the middle of a stay" {
 test "a move's time can be corrected in either direction" {
   at = day(each(7, 13))
   with_two_stays(g => {
-    edits = "'amend':[<'id':1,'left_at':'{at}'>,<'id':2,'arrived_at':'{at}'>]"
-    expect send(g.desk, g.piece, edits).status() == 201
+    both_sides = [ending(1, at), SentStay { id: 2, arrived_at: at }]
+    expect try_correct(g.desk, g.piece, amend: both_sides).status() == 201
     expect place_at(g.desk, g.piece, at - 1us) == g.vault
       and place_at(g.desk, g.piece, at) == g.hall
   })
@@ -57,8 +48,8 @@ test "a move's time can be corrected in either direction" {
 
 test "an amendment changes only the fields that it gives" {
   with_two_stays(g => {
-    reply =
-      send(g.desk, g.piece, "'amend':[<'id':1,'place_id':{g.lab},'moved_by':'Bo','note':'Torn'>]")
+    amendment = SentStay { id: 1, place_id: g.lab, moved_by: "Bo", note: "Torn" }
+    reply = try_correct(g.desk, g.piece, amend: [amendment])
     expected = reply.json_at("stays.before.0")
       .replace("\"place_id\":{g.vault}", "\"place_id\":{g.lab}")
       .replace(`"moved_by":"admin"`, `"moved_by":"Bo"`)
@@ -70,10 +61,10 @@ test "an amendment changes only the fields that it gives" {
 test "an added stay has the mover and the note that it was given" {
   with_two_stays(g => {
     (_, rita) = scenes.add_person(g.desk, "rita", "registrar")
-    given = addition(g.lab, day(-4), day(-3)).replace(">", ",'moved_by':'Bo','note':'Torn'>")
-    expect send(rita, g.piece, "'add':[{given},{addition(g.lab, day(-2), day(-1))}]").status()
+    given = SentStay { ..addition(g.lab, day(-4), day(-3)), moved_by: "Bo", note: "Torn" }
+    expect try_correct(rita, g.piece, add: [given, addition(g.lab, day(-2), day(-1))]).status()
       == 201
-    expect send(rita, g.piece, "'amend':[<'id':1,'note':'Seen'>]").status() == 201
+    expect try_correct(rita, g.piece, amend: [SentStay { id: 1, note: "Seen" }]).status() == 201
     expect test_db.rows("select moved_by, recorded_by, note from stay order by arrived_at") == [
       ["Bo", "rita", "Torn"],
       ["rita", "rita", ""],
@@ -87,7 +78,7 @@ test "a piece lists its own corrections, oldest first, and no other piece's" {
   with_gallery(g => {
     pieces = [g.piece, scenes.add_piece(g.desk, "1987.12"), scenes.add_piece(g.desk, "2001.7")]
     for n, at in [1, 0, 2, 1] {
-      _ = send(g.desk, pieces[at], "'add':[{addition(g.lab, day(n), day(n + 1))}]")
+      _ = try_correct(g.desk, pieces[at], add: [addition(g.lab, day(n), day(n + 1))])
     }
 
     found = pieces.map(piece => scenes.listed(g.desk.get("/pieces/{piece}/corrections"), "id"))
@@ -111,8 +102,8 @@ test "a page of corrections ends at its limit or at 1 MiB, and the pages have ev
     })
 
     records = breadths.map(breadth => {
-      amendments = stays.first_items(breadth).map(id => "<'id':{id},'moved_by':'Bo'>")
-      send(g.desk, g.piece, "'amend':[{amendments.join(",")}]").body
+      amendments = stays.first_items(breadth).map(id => SentStay { id, moved_by: "Bo" })
+      try_correct(g.desk, g.piece, amend: amendments).body
     })
 
     var unread = copy records, after = ""
@@ -134,7 +125,7 @@ test "a page of corrections ends at its limit or at 1 MiB, and the pages have ev
 test "a correction's record keeps times to the microsecond" {
   with_two_stays(g => {
     for n in [1, 2] {
-      _ = send(g.desk, g.piece, "'amend':[<'id':2,'arrived_at':'{day(10) + 1us * n}'>]")
+      _ = try_correct(g.desk, g.piece, amend: [SentStay { id: 2, arrived_at: day(10) + 1us * n }])
     }
 
     kept = g.desk.get("/pieces/{g.piece}/corrections")
@@ -147,11 +138,11 @@ test "a correction's record keeps times to the microsecond" {
 test "a removed stay leaves a gap, until the one before it is reopened" {
   with_two_stays(g => {
     desk = g.desk.with_header("idempotency-key", "form 9")
-    first = send(desk, g.piece, "'remove':[2]")
-    expect first.status() == 201 and send(desk, g.piece, "'remove':[2]").body == first.body
+    first = try_correct(desk, g.piece, remove: [2])
+    expect first.status() == 201 and try_correct(desk, g.piece, remove: [2]).body == first.body
     expect place_at(g.desk, g.piece, day(11)) is none
 
-    expect send(g.desk, g.piece, "'amend':[<'id':1,'left_at':null>]").status() == 201
+    expect try_correct(g.desk, g.piece, amend: [reopening(1)]).status() == 201
     expect place_at(g.desk, g.piece, day(11)) == g.vault
   })
 }
@@ -160,33 +151,45 @@ test "a correction that's refused leaves the history as it was" {
   with_two_stays(g => {
     others = move(g.desk, scenes.add_piece(g.desk, "1987.12"), g.lab, day(1)).int_at("id")
     (before, tomorrow) = (everything_stored(), Clock.now() + 24h)
+    one_fits = [SentStay { id: 1, note: "Fine" }, SentStay { id: 2, arrived_at: day(9) }]
     conflicts = [
-      ("'add':[{addition(g.lab, day(3), day(5))}]", "two_places"),
-      ("'add':[{addition(g.lab, day(0), day(1) + 1us)}]", "two_places"),
-      ("'amend':[<'id':1,'left_at':null>]", "two_places"),
-      ("'amend':[<'id':1,'note':'Fine'>,<'id':2,'arrived_at':'{day(9)}'>]", "two_places"),
-      ("'remove':[1],'add':[{addition(g.lab, day(1), day(11))}]", "two_places"),
-      ("'amend':[<'id':1,'left_at':'{day(1)}'>]", "no_time"),
-      ("'amend':[<'id':{others},'note':'Mine'>]", "no_such_stay"),
-      ("'remove':[1,{others}]", "no_such_stay"),
+      (try_correct(g.desk, g.piece, add: [addition(g.lab, day(3), day(5))]), "two_places"),
+      (try_correct(g.desk, g.piece, add: [addition(g.lab, day(0), day(1) + 1us)]), "two_places"),
+      (try_correct(g.desk, g.piece, amend: [reopening(1)]), "two_places"),
+      (try_correct(g.desk, g.piece, amend: one_fits), "two_places"),
+      (
+        try_correct(g.desk, g.piece, add: [addition(g.lab, day(1), day(11))], remove: [1]),
+        "two_places",
+      ),
+      (try_correct(g.desk, g.piece, amend: [ending(1, day(1))]), "no_time"),
+      (
+        try_correct(g.desk, g.piece, amend: [SentStay { id: others, note: "Mine" }]),
+        "no_such_stay",
+      ),
+      (try_correct(g.desk, g.piece, remove: [1, others]), "no_such_stay"),
     ]
-    for (edits, code) in conflicts {
-      reply = send(g.desk, g.piece, edits)
+    for (reply, code) in conflicts {
       expect reply.status() == 409 and reply.text_at("code") == code
     }
 
+    null_arrival = `{"reason":"Late form","amend":[{"id":1,"arrived_at":null}]}`
     invalid = [
-      "'add':[]",
-      "'amend':[<'id':1,'note':'Twice'>],'remove':[1]",
-      "'amend':[<'id':1,'place_id':999>]",
-      "'amend':[<'id':1,'arrived_at':null>]",
-      "'amend':[<'id':2,'arrived_at':'{tomorrow}'>]",
-      "'amend':[<'id':2,'left_at':'{tomorrow}'>]",
-      "'remove':[2],'add':[{addition(g.lab, day(10), tomorrow)}]",
-      "'remove':[2],'add':[<'place_id':{g.lab},'arrived_at':'{tomorrow}'>]",
-      "'add':[{addition(999, day(-5), day(-4))}]",
+      try_correct(g.desk, g.piece, add: []),
+      try_correct(g.desk, g.piece, amend: [SentStay { id: 1, note: "Twice" }], remove: [1]),
+      try_correct(g.desk, g.piece, amend: [SentStay { id: 1, place_id: 999 }]),
+      g.desk.post("/pieces/{g.piece}/corrections", null_arrival),
+      try_correct(g.desk, g.piece, amend: [SentStay { id: 2, arrived_at: tomorrow }]),
+      try_correct(g.desk, g.piece, amend: [ending(2, tomorrow)]),
+      try_correct(g.desk, g.piece, add: [addition(g.lab, day(10), tomorrow)], remove: [2]),
+      try_correct(
+        g.desk,
+        g.piece,
+        add: [SentStay { place_id: g.lab, arrived_at: tomorrow }],
+        remove: [2],
+      ),
+      try_correct(g.desk, g.piece, add: [addition(999, day(-5), day(-4))]),
     ]
-    for edits in invalid { expect send(g.desk, g.piece, edits).status() == 400 }
+    for reply in invalid { expect reply.status() == 400 }
 
     expect everything_stored() == before
   })
@@ -195,7 +198,7 @@ test "a correction that's refused leaves the history as it was" {
 test "of two registrars who fill the same gap at once, one succeeds" {
   with_two_stays(g => {
     additions = [addition(g.lab, day(-5), day(-2)), addition(g.hall, day(-3), day(0))]
-    statuses = tasks.map_index(2, i => send(g.desk, g.piece, "'add':[{additions[i]}]").status())
+    statuses = tasks.map_index(2, i => try_correct(g.desk, g.piece, add: [additions[i]]).status())
     expect statuses.sorted() == [201, 409]
     expect test_db.rows("select id from stay").size == 3
   })
@@ -206,7 +209,7 @@ test "when three desks amend a stay at once, each record has what the one before
     statuses = simulate(only: [], () => {
       tasks.map_index(
         3,
-        i => send(g.desk, g.piece, "'amend':[<'id':1,'note':'Desk {i}'>]").status(),
+        i => try_correct(g.desk, g.piece, amend: [SentStay { id: 1, note: "Desk {i}" }]).status(),
       )
     })
 
@@ -224,7 +227,7 @@ test "a move and a correction of the stay that it ends both take effect" {
   with_two_stays(g => {
     statuses = simulate(only: [], () => tasks.map_index(2, i => {
       if i == 0 { return move(g.desk, g.piece, g.lab, day(20)).status() }
-      send(g.desk, g.piece, "'amend':[<'id':2,'note':'Torn'>]").status()
+      try_correct(g.desk, g.piece, amend: [SentStay { id: 2, note: "Torn" }]).status()
     }))
 
     expect statuses == [201, 201]
@@ -238,7 +241,7 @@ test "a move and a correction of the stay that it ends both take effect" {
 
 test "the database itself keeps a correction's record" {
   with_two_stays(g => {
-    _ = send(g.desk, g.piece, "'remove':[2]")
+    _ = try_correct(g.desk, g.piece, remove: [2])
     before = everything_stored()
     with db.Pool = db.new_pool(), db.Db = test_db.of_scene() {
       expect db.execute("update correction set reason = 'None'") fails error.Error {

@@ -12,6 +12,7 @@ pub const mar_3 = day(63)
 pub const mar_4 = day(64)
 pub const mar_5 = day(65)
 pub const mar_15 = day(75)
+pub const mar_30 = day(90)
 pub const apr_1 = day(92)
 pub const apr_2 = day(93)
 pub const apr_3 = day(94)

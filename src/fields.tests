@@ -3,6 +3,7 @@ import keys { KeyChecks }
 import sql
 import server/scenarios
 import ./dates { day, feb_1 }
+import ./paperwork { SentCorrection, SentStay, addition, try_correct }
 import ./scenes { log_in, move, try_add_piece, try_add_place, with_server }
 
 with scenarios
@@ -138,10 +139,8 @@ test "a NUL gets 400 and its field, even if the change wouldn't fit the history"
     path = "/pieces/{g.piece}"
     again = json.object().put("place_id", g.vault).put("note", "\u{0}").finish()
     expect_refused(g.desk.post("{path}/moves", again), "note")
-    correction = """
-      \{"reason":"Form\\u0000","add":[\{"place_id":{g.hall},"arrived_at":"{feb_1}"}]}
-      """
-    expect_refused(g.desk.post("{path}/corrections", correction), "reason")
+    correction = try_correct(g.desk, g.piece, add: [addition(g.hall, feb_1)], reason: "Form\u{0}")
+    expect_refused(correction, "reason")
 
     expect g.desk.get("{path}/stays").int_at("items.size") == 1
     expect g.desk.get("{path}/corrections").int_at("items.size") == 0
@@ -173,11 +172,15 @@ test "a NUL in any text of any change to a history gets 400 and its field" {
 
     at = day(if fits { 7 } else { 3 })
     visit = "\"place_id\":{g.lab},\"moved_by\":\"Bo Lind\",\"note\":\"Torn\""
-    correction = """
-      \{"reason":"Ledger","remove":[2],"add":[\{{visit},"arrived_at":"{at}","left_at":"{day(9)}"}],
-      "amend":[\{"id":1,"place_id":{g.hall},"arrived_at":"{day(2)}","left_at":"{day(4)}",
-      "moved_by":"Al Roe","note":"Crated"}]}
-      """
+    amended = SentStay {
+      ..addition(g.hall, day(2), day(4)),
+      id: 1,
+      moved_by: "Al Roe",
+      note: "Crated",
+    }
+
+    added = SentStay { ..addition(g.lab, at, day(9)), moved_by: "Bo Lind", note: "Torn" }
+    correction = SentCorrection { reason: "Ledger", amend: [amended], add: [added], remove: [2] }
     form = """
       \{"reason":"Form","accession_numbers":["1987.12","1921.4"],{visit},"at":"{at}",
       "until":"{day(9)}","from_place_id":{g.hall}}
@@ -186,7 +189,7 @@ test "a NUL in any text of any change to a history gets 400 and its field" {
     changes: List<(Text, Text, Int)> = [
       ("/pieces/1/moves", "\{{visit},\"at\":\"{at}\"}", 3),
       ("/trips/1/arrival", "\{\"note\":\"Torn\",\"at\":\"{at}\"}", 2),
-      ("/pieces/1/corrections", correction, 9),
+      ("/pieces/1/corrections", json.encode(correction), 9),
       ("/forms", form, 7),
     ]
 

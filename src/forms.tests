@@ -7,6 +7,7 @@ import ./dates {
   day, jan_1, feb_1, feb_10, mar_1, mar_3, mar_4, mar_5, apr_1, apr_3, apr_5, jun_1, jun_2, jul_1,
   jul_2, jul_3,
 }
+import ./paperwork { SentStay, ending, try_correct }
 import ./scenes { Gallery, arrive, everything_stored, move, place_at }
 
 with scenarios
@@ -162,8 +163,7 @@ test "a form can reach the next move, and can't cross it" {
 test "a form fills part of a gap, or the rest of it" {
   with_rita((g, rita) => {
     piece = g.add_usual("A")
-    ended = "\{\"reason\":\"Left early\",\"amend\":[\{\"id\":1,\"left_at\":\"{feb_1}\"}]}"
-    expect g.desk.post("/pieces/{piece}/corrections", ended).status() == 201
+    expect try_correct(g.desk, piece, amend: [ending(1, feb_1)]).status() == 201
 
     reply = send(rita, Sent { ..form("A", g.lab, feb_1, feb_10), from_place_id: g.hall })
     expect reply.status() == 201 and reply.json_at("corrections.0.stays.before") == "[]"
@@ -290,8 +290,7 @@ test "a text with a NUL gets 400, as in a correction" {
   with_rita((g, rita) => {
     _ = g.add_usual("A")
     (good, stored) = (form("A", g.lab, mar_3), everything_stored())
-    correction = `{"reason":"Form\u0000","remove":[1]}`
-    expect rita.post("/pieces/2/corrections", correction).status() == 400
+    expect try_correct(rita, 2, remove: [1], reason: "Form\u{0}").status() == 400
     expect send(rita, form("A\u{0}", g.lab, mar_3)).status() == 400
     expect send(rita, Sent { ..copy good, note: "\u{0}" }).status() == 400
     expect send(rita, Sent { ..copy good, reason: "Form\u{0}" }).status() == 400
@@ -362,11 +361,10 @@ test "a form, a move and a correction of the same stays take turns" {
   set_time_limit(5m)
   with_rita((g, rita) => {
     (a, b) = (g.add_usual("A"), g.add_usual("B"))
-    amendment = `{"reason":"Damage","amend":[{"id":2,"note":"Torn"}]}`
     statuses = simulate(only: [], () => tasks.map_index(3, i => match i {
       0 => send(rita, form("A B", g.lab, jul_1, jul_3)).status()
       1 => move(g.desk, b, g.vault, jul_2).status()
-      else => g.desk.post("/pieces/{a}/corrections", amendment).status()
+      else => try_correct(g.desk, a, amend: [SentStay { id: 2, note: "Torn" }]).status()
     }))
 
     // The move is dated during the form's visit, so only the first of those two is made.

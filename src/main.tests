@@ -7,6 +7,7 @@ import server/scenarios { TestClient, anonymous }
 import server/test_db
 import server/two_worlds
 import ./dates { day }
+import ./paperwork { SentStay, addition, ending, reopening, try_correct }
 import ./scenes { Gallery, arrive, move, with_gallery, with_server }
 
 with scenarios
@@ -30,17 +31,14 @@ fn set_up_courier(name: Str) -> Customer {
   stay = move(desk, piece, room, day(1)).int_at("id")
   mistaken = move(desk, piece, borrower, day(2)).int_at("id")
   signed = "\"moved_by\":\"Porter of {name}\",\"note\":\"Note of {name}\""
-  correction = """
-    \{"reason":"Form of {name}","remove":[{mistaken}],"amend":[\{"id":{stay},"left_at":null,{signed}}],
-    "add":[\{"place_id":{room},"arrived_at":"{day(-4)}","left_at":"{day(-3)}",{signed}},
-    \{"place_id":{borrower},"arrived_at":"{day(-3)}","left_at":"{day(-2)}"}]}
-    """
-  expect desk.post("/pieces/{piece}/corrections", correction).status() == 201
-  amendment = json.object().put("id", stay).put("note", "Note of {name}").finish()
-  _ = desk.post(
-    "/pieces/{piece}/corrections",
-    "\{\"reason\":\"Form of {name}\",\"amend\":[{amendment}]}",
-  )
+  (reason, moved_by, note) = ("Form of {name}", "Porter of {name}", "Note of {name}")
+  amended = [SentStay { ..reopening(stay), moved_by, note }]
+  added = [
+    SentStay { ..addition(room, day(-4), day(-3)), moved_by, note },
+    addition(borrower, day(-3), day(-2)),
+  ]
+  expect try_correct(desk, piece, amended, added, [mistaken], reason).status() == 201
+  _ = try_correct(desk, piece, amend: [SentStay { id: stay, note }], reason: reason)
 
   form = """
     \{"reason":"Form of {name}","accession_numbers":["Piece of {name}"],"place_id":{room},
@@ -61,9 +59,8 @@ fn set_up_courier(name: Str) -> Customer {
   _ = courier.get("{contents}&after={desk.get(contents).text_at("next")}")
 
   // Correcting the arrival's place lets it be sent again. A move back would end the trips.
-  misplaced = json.object().put("id", arrived).put("place_id", room).finish()
-  undone = "\{\"reason\":\"Form of {name}\",\"amend\":[{misplaced}]}"
-  expect desk.post("/pieces/{piece}/corrections", undone).status() == 201
+  misplaced = SentStay { id: arrived, place_id: room }
+  expect try_correct(desk, piece, amend: [misplaced], reason: reason).status() == 201
 
   Customer {
     people: [courier],
@@ -148,14 +145,14 @@ test "a courier can't tell where their piece was before, or what was noted about
     cleo = set_up_trips(g, scenes.add_piece(g.desk, "1987.12"))
     _ = move(g.desk, g.piece, g.vault, day(2))
     _ = move(g.desk, g.piece, g.hall, day(5))
-    body = """
-      \{"reason":"Damage","amend":[\{"id":1,"place_id":{g.lab},"left_at":"{day(3)}"},
-      \{"id":2,"moved_by":"Bo Lind","note":"Torn"}]}
-      """
+    secrets = [
+      SentStay { ..ending(1, day(3)), place_id: g.lab },
+      SentStay { id: 2, moved_by: "Bo Lind", note: "Torn" },
+    ]
     _ = worlds.secretly(
       owner: g.desk,
       outsiders: [cleo, anonymous()],
-      () => g.desk.post("/pieces/{g.piece}/corrections", body),
+      () => try_correct(g.desk, g.piece, amend: secrets),
     )
 
     for n in 1..=6 { _ = arrive(cleo, 1, day(n)) }
@@ -193,11 +190,8 @@ test "a correction and its record are saved together or not at all, whatever fai
   set_time_limit(5m)
   with_gallery(g => {
     _ = move(g.desk, g.piece, g.vault, day(1))
-    body = """
-      \{"reason":"Late form","amend":[\{"id":1,"left_at":"{day(3)}"}],
-      "add":[\{"place_id":{g.lab},"arrived_at":"{day(3)}"}]}
-      """
-    reply = simulate(() => g.desk.post("/pieces/{g.piece}/corrections", body))
+    (amended, added) = ([ending(1, day(3))], [addition(g.lab, day(3))])
+    reply = simulate(() => try_correct(g.desk, g.piece, amended, added))
 
     is_saved = test_db.rows("select id from correction").size == 1
     expect is_saved or reply.end is not :status(201)

@@ -4,6 +4,7 @@ import tasks
 import server/scenarios
 import server/test_db
 import ./dates { day, mar_3, mar_5 }
+import ./paperwork { try_correct }
 import ./scenes { move, with_gallery }
 
 with scenarios
@@ -100,7 +101,7 @@ test "a retry of a move that a correction has removed doesn't bring it back" {
   with_gallery(g => {
     desk = g.desk.with_header("idempotency-key", "form 17")
     expect move(desk, g.piece, g.hall, day(1)).int_at("id") == 1
-    _ = g.desk.post("/pieces/{g.piece}/corrections", `{"reason":"Wrong piece","remove":[1]}`)
+    _ = try_correct(g.desk, g.piece, remove: [1])
     expect move(desk, g.piece, g.hall, day(1)).text_at("code") == "already_done"
     expect stored_stays().is_empty()
   })

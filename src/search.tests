@@ -2,6 +2,7 @@ import keys { KeyChecks }
 import unicode
 import server/scenarios
 import ./dates { day, feb_1, mar_1, mar_3, apr_1, jun_1 }
+import ./paperwork { ending, try_correct }
 import ./scenes { Gallery, move, with_gallery }
 
 with scenarios
@@ -158,7 +159,7 @@ test "a move says where it came from, even across a gap" {
   with_moves(g => {
     latest = "/moves?limit=1"
     expect g.desk.get(latest).int_at("items.0.from_place_id") == g.hall
-    _ = g.desk.post("/pieces/{g.piece}/corrections", `{"reason":"Never hung","remove":[2]}`)
+    _ = try_correct(g.desk, g.piece, remove: [2])
     expect g.desk.get(latest).int_at("items.0.from_place_id") == g.vault
     expect g.desk.get(latest).int_at("items.0.to_place_id") == g.lab
   })
@@ -169,11 +170,7 @@ test "a room's moves show a piece that left at 9:00, and reached the next at 9:3
     nine = mar_3 + 9h
     _ = move(g.desk, g.piece, g.vault, day(1))
     _ = move(g.desk, g.piece, g.lab, nine + 30m)
-    amendment = json.object().put("id", 1).put("left_at", nine).finish()
-    _ = g.desk.post(
-      "/pieces/{g.piece}/corrections",
-      "\{\"reason\":\"Form\",\"amend\":[{amendment}]}",
-    )
+    _ = try_correct(g.desk, g.piece, amend: [ending(1, nine)])
 
     found = g.desk.get("/moves?piece_id={g.piece}&place_id={g.vault}")
     expect scenes.listed(found, "to_place_id") == [g.lab, g.vault]
@@ -190,8 +187,7 @@ test "a room's moves show a piece that left at 9:00, and reached the next at 9:3
 test "a piece that left a room is found there only once it has arrived elsewhere, and by that time" {
   with_gallery(g => {
     _ = move(g.desk, g.piece, g.vault, day(1))
-    ended = `{"reason":"Collected","amend":[{"id":1,"left_at":"2020-03-01T00:00:00Z"}]}`
-    expect g.desk.post("/pieces/{g.piece}/corrections", ended).status() == 201
+    expect try_correct(g.desk, g.piece, amend: [ending(1, mar_1)]).status() == 201
     expect g.found("place_id={g.vault}") == [1]
 
     _ = move(g.desk, g.piece, g.lab, jun_1)

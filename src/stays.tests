@@ -5,6 +5,7 @@ import keys { KeyChecks }
 import server/scenarios { TestClient }
 import server/test_db
 import ./dates { day }
+import ./paperwork { SentStay, try_correct }
 import ./scenes { with_gallery }
 
 with scenarios
@@ -139,26 +140,11 @@ fn World.is_trip_over(self, model: Model) -> Bool {
   })
 }
 
-// The fields of a move, an arrival, an addition or an amendment. One that's none isn't sent.
-data Sent is Json {
-  id: Int? = none,
-  place_id: Int? = none,
-  at: Moment? = none,
-  arrived_at: Moment? = none,
-  left_at: Moment?? = none,
-  moved_by: Text? = none,
-  note: Text? = none,
-}
+// A move or an arrival. A field that's none isn't sent.
+data SentMove is Json { place_id: Int? = none, at: Moment, moved_by: Text? = none, note: Text? }
 
-data SentCorrection is Json {
-  reason: Text,
-  add: List<Sent> = [],
-  amend: List<Sent> = [],
-  remove: List<Int> = [],
-}
-
-fn World.sent_for(self, patch: Patch) -> Sent {
-  Sent {
+fn World.sent_for(self, patch: Patch) -> SentStay {
+  SentStay {
     place_id: patch.room.map(room => @rooms[room]),
     arrived_at: patch.from.map(n => day(n)),
     left_at: if patch.to is some(to) { some(to.map(n => day(n))) } else { none },
@@ -184,7 +170,7 @@ fn Visit.as_patch(self) -> Patch {
   Patch { room: @room, from: @from, to: @to.map(n => some(n)), mover: @mover, remark: @remark }
 }
 
-fn Entry.apply(edit self, sent: Sent) {
+fn Entry.apply(edit self, sent: SentStay) {
   if sent.place_id is some(place_id) { @place_id = place_id }
   if sent.arrived_at is some(arrived_at) { @arrived_at = arrived_at }
   if sent.left_at is some(left_at) { @left_at = left_at }
@@ -195,18 +181,13 @@ fn Entry.apply(edit self, sent: Sent) {
 fn World.take(self, edit model: Model, step: Step) {
   match step {
     :move(desk, work, visit) => {
-      sent = Sent {
-        ..@sent_for(visit.as_patch()),
-        at: day(visit.from),
-        arrived_at: none,
-        left_at: none,
-      }
-
+      SentStay { place_id, moved_by, note, .. } = @sent_for(visit.as_patch())
+      sent = SentMove { place_id, at: day(visit.from), moved_by, note }
       reply = @desks[Int(desk)].post("/pieces/{@pieces[work]}/moves", json.encode(sent))
       model.expect_move(@entry_for(desk.name, work, Visit { ..visit, to: none }), reply)
     }
     :arrive(n, remark) => {
-      sent = Sent { at: day(n), note: remark.map(each_remark => Text(each_remark.name)) }
+      sent = SentMove { at: day(n), note: remark.map(each_remark => Text(each_remark.name)) }
       reply = @courier.post("/trips/{@trip}/arrival", json.encode(sent))
       visit = Visit { room: 3, from: n, to: none, mover: none, remark }
       if @is_trip_over(model) {
@@ -244,38 +225,39 @@ fn Model.expect_move(edit self, next: Entry, reply: scenarios.Reply) {
 
 fn World.try_correction(self, edit model: Model, desk: Desk, work: Work, edits: [Edit]) {
   piece_id = @pieces[work]
-  var sent = SentCorrection { reason: "Form {model.records.size}" }
+  var add = List<SentStay>(), amend = List<SentStay>(), remove = List<Int>()
   var untouched = model.entries.filter(entry => entry.piece_id == piece_id)
   var before = List<Entry>(), after = List<Entry>()
   for each_edit in edits {
     match each_edit {
       :add(visit) => {
-        sent.add.push(@sent_for(visit.as_patch()))
+        add.push(@sent_for(visit.as_patch()))
         after.push(@entry_for(desk.name, work, visit))
       }
       :amend(pick, patch) => if not untouched.is_empty() {
         var entry = untouched.remove(pick % untouched.size)
         before.push(entry)
-        sent.amend.push(Sent { ..@sent_for(patch), id: entry.id })
+        amend.push(SentStay { ..@sent_for(patch), id: entry.id })
         entry.apply(@sent_for(patch))
         after.push(entry)
       }
       :remove(pick) => if not untouched.is_empty() {
         entry = untouched.remove(pick % untouched.size)
         before.push(entry)
-        sent.remove.push(entry.id)
+        remove.push(entry.id)
       }
     }
   }
 
-  reply = @desks[Int(desk)].post("/pieces/{piece_id}/corrections", json.encode(sent))
+  reason = "Form {model.records.size}"
+  reply = try_correct(@desks[Int(desk)], piece_id, amend, add, remove, reason)
   is_empty = before.is_empty() and after.is_empty()
   is_allowed = is_possible(untouched + after, piece_id)
   expect reply.status() == if is_empty { 400 } else if is_allowed { 201 } else { 409 }
   if reply.status() != 201 { return }
 
   stays = Replaced { before: in_order(before), after: in_order(after) }
-  record = Record { piece_id, reason: sent.reason, corrected_by: desk.name, stays }
+  record = Record { piece_id, reason, corrected_by: desk.name, stays }
   model.expect_record(record, json.decode<Record>(reply.body))
 }
 

@@ -1,7 +1,8 @@
 import keys { KeyChecks }
 import tasks
 import server/scenarios { wait }
-import ./dates { day, feb_1, mar_1, mar_2, mar_3, mar_15, apr_1, apr_2, apr_3 }
+import ./dates { day, feb_1, mar_1, mar_2, mar_3, mar_15, mar_30, apr_1, apr_2, apr_3 }
+import ./paperwork { SentStay, addition, ending, reopening, try_correct }
 import ./scenes { Gallery, add_person, arrive, move, place_at, try_add_trip, with_gallery }
 
 with scenarios
@@ -151,16 +152,13 @@ test "a piece's return ends its trip" {
 
 test "correcting a mistaken return reopens the trip, and leaving for no known place ends it" {
   with_loan((g, cleo) => {
-    corrections = "/pieces/{g.piece}/corrections"
     _ = move(g.desk, g.piece, g.vault, day(21))
-    undone = `{"reason":"Wrong piece","remove":[3],"amend":[{"id":2,"left_at":null}]}`
-    expect g.desk.post(corrections, undone).status() == 201
+    expect try_correct(g.desk, g.piece, amend: [reopening(2)], remove: [3]).status() == 201
     expect scenes.listed(cleo.get("/trips"), "id") == [1]
     seen = cleo.get("/trips/1/location")
     expect seen.text_at("place") == "Harbor Museum" and seen.text_at("since") == "{day(12)}"
 
-    ended = `{"reason":"Collected","amend":[{"id":2,"left_at":"2020-01-20T00:00:00Z"}]}`
-    expect g.desk.post(corrections, ended).status() == 201
+    expect try_correct(g.desk, g.piece, amend: [ending(2, day(20))]).status() == 201
     expect_no_access(cleo, 1)
   })
 }
@@ -208,12 +206,13 @@ test "in every history, a trip lasts exactly until the piece leaves its borrower
       trip = try_add_trip(lent, id, day(2), Clock.now() + 1h).int_at("id")
       for at, where_it_was in days {
         if where_it_was is :unknown { continue }
-        left_at = if at == 3 { "null" } else { json.encode(day(at + 2)) }
-        body = """
-          \{"reason":"Ledger","add":[\{"place_id":{places[Int(where_it_was)]},
-          "arrived_at":"{day(at + 1)}","left_at":{left_at}}]}
-          """
-        expect g.desk.post("/pieces/{lent.piece}/corrections", body).status() == 201
+        left_at: Moment? = if at == 3 { none } else { day(at + 2) }
+        stay = SentStay {
+          ..addition(places[Int(where_it_was)], day(at + 1)),
+          left_at: some(left_at),
+        }
+
+        expect try_correct(g.desk, lent.piece, add: [stay]).status() == 201
       }
 
       // Leaving as day 2 begins isn't later than the trip's start.
@@ -242,11 +241,10 @@ test "in every history, a trip lasts exactly until the piece leaves its borrower
 test "a courier who calls just as the piece leaves can't move it, or see where it went" {
   is_by_correction = each(false, true)
   with_loan((g, cleo) => {
-    ended = `{"reason":"Collected","amend":[{"id":2,"left_at":"2020-01-21T00:00:00Z"}]}`
     replies = simulate(only: [], () => tasks.map_index(3, i => match i {
       0 => arrive(cleo, 1, day(22))
       1 => cleo.get("/trips/1/location")
-      _ if is_by_correction => g.desk.post("/pieces/{g.piece}/corrections", ended)
+      _ if is_by_correction => try_correct(g.desk, g.piece, amend: [ending(2, day(21))])
       else => move(g.desk, g.piece, g.vault, day(21))
     }))
 
@@ -270,10 +268,6 @@ fn with_lake(scene: fn(Gallery, scenarios.TestClient, Int)) {
   })
 }
 
-fn Gallery.correct(self, body: Str) {
-  expect @desk.post("/pieces/{@piece}/corrections", body).status() == 201
-}
-
 test "coming home from another borrower ends a trip, and undoing that reopens it" {
   with_lake((g, cleo, lake) => {
     _ = move(g.desk, g.piece, lake, mar_2)
@@ -287,7 +281,7 @@ test "coming home from another borrower ends a trip, and undoing that reopens it
     expect scenes.listed(g.desk.get("/trips"), "id") == [1]
     expect place_at(g.desk, g.piece, apr_3) == g.hall
 
-    g.correct(`{"reason":"Wrong piece","remove":[3],"amend":[{"id":2,"left_at":null}]}`)
+    expect try_correct(g.desk, g.piece, amend: [reopening(2)], remove: [3]).status() == 201
     expect cleo.get("/trips/1/location").text_at("place") == "Lake Museum"
   })
 }
@@ -298,10 +292,10 @@ test "correcting a finished loan to another borrower doesn't reopen its trip" {
     _ = move(g.desk, g.piece, g.vault, apr_1)
     expect_no_access(cleo, 1)
 
-    g.correct("\{\"reason\":\"Wrong museum\",\"amend\":[\{\"id\":2,\"place_id\":{lake}}]}")
+    expect try_correct(g.desk, g.piece, amend: [SentStay { id: 2, place_id: lake }]).status() == 201
     expect_no_access(cleo, 1)
 
-    g.correct(`{"reason":"Collected","amend":[{"id":2,"left_at":"2020-03-30T00:00:00Z"}]}`)
+    expect try_correct(g.desk, g.piece, amend: [ending(2, mar_30)]).status() == 201
     expect_no_access(cleo, 1)
   })
 }
@@ -309,7 +303,7 @@ test "correcting a finished loan to another borrower doesn't reopen its trip" {
 test "a courier can bring a piece on from another borrower" {
   with_lake((g, cleo, lake) => {
     _ = move(g.desk, g.piece, lake, feb_1)
-    g.correct(`{"reason":"Collected","amend":[{"id":2,"left_at":"2020-03-02T00:00:00Z"}]}`)
+    expect try_correct(g.desk, g.piece, amend: [ending(2, mar_2)]).status() == 201
     expect cleo.get("/trips/1/location").body == `{"place":null,"since":null}`
     expect arrive(cleo, 1, mar_3).status() == 201
     expect cleo.get("/trips/1/location").text_at("place") == "Harbor Museum"
@@ -375,10 +369,7 @@ test "a courier who calls just as the piece comes home can't take it away, or se
   way = each("move", "correction", "form")
   with_lake((g, cleo, lake) => {
     _ = move(g.desk, g.piece, lake, mar_2)
-    g.correct(`{"reason":"Collected","amend":[{"id":2,"left_at":"2020-03-30T00:00:00Z"}]}`)
-    correction = """
-      \{"reason":"Home","add":[\{"place_id":{g.hall},"arrived_at":"{apr_1}"}]}
-      """
+    expect try_correct(g.desk, g.piece, amend: [ending(2, mar_30)]).status() == 201
     form = """
       \{"reason":"Home","accession_numbers":["1921.4"],"place_id":{g.hall},
       "at":"{apr_1}","until":"{apr_3}"}
@@ -386,7 +377,7 @@ test "a courier who calls just as the piece comes home can't take it away, or se
     replies = simulate(only: [], () => tasks.map_index(3, i => match i {
       0 => arrive(cleo, 1, apr_2)
       1 => cleo.get("/trips/1/location")
-      _ if way == "correction" => g.desk.post("/pieces/{g.piece}/corrections", correction)
+      _ if way == "correction" => try_correct(g.desk, g.piece, add: [addition(g.hall, apr_1)])
       _ if way == "form" => g.desk.post("/forms", form)
       else => move(g.desk, g.piece, g.hall, apr_1)
     }))

@@ -3,6 +3,7 @@ import tasks
 import time
 import server/scenarios { Reply, TestClient, anonymous }
 import ./dates { day, mar_1, mar_2, mar_3 }
+import ./paperwork { try_correct }
 import ./scenes { Gallery, arrive, move, pieces_in, place_at, with_gallery }
 
 with scenarios
@@ -57,7 +58,7 @@ test "each microsecond has the one stay that contains it, and the rooms agree" {
     _ = move(g.desk, g.piece, g.hall, at[4])
     _ = move(g.desk, g.piece, g.vault, at[5])
     _ = move(g.desk, g.piece, g.lab, at[7])
-    _ = g.desk.post("/pieces/{g.piece}/corrections", `{"reason":"Never put back","remove":[3]}`)
+    _ = try_correct(g.desk, g.piece, remove: [3])
 
     expected: List<Int?> = [none, g.vault, g.vault, g.vault, g.hall, none, none, g.lab, g.lab]
     expect at.map(instant => place_at(g.desk, g.piece, instant)) == expected
