@@ -181,12 +181,7 @@ test "a correction that's refused leaves the history as it was" {
       try_correct(g.desk, g.piece, amend: [SentStay { id: 2, arrived_at: tomorrow }]),
       try_correct(g.desk, g.piece, amend: [ending(2, tomorrow)]),
       try_correct(g.desk, g.piece, add: [addition(g.lab, day(10), tomorrow)], remove: [2]),
-      try_correct(
-        g.desk,
-        g.piece,
-        add: [SentStay { place_id: g.lab, arrived_at: tomorrow }],
-        remove: [2],
-      ),
+      try_correct(g.desk, g.piece, add: [addition(g.lab, tomorrow)], remove: [2]),
       try_correct(g.desk, g.piece, add: [addition(999, day(-5), day(-4))]),
     ]
     for reply in invalid { expect reply.status() == 400 }

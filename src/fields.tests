@@ -3,7 +3,7 @@ import keys { KeyChecks }
 import sql
 import server/scenarios
 import ./dates { day, feb_1 }
-import ./paperwork { SentCorrection, SentStay, addition, try_correct }
+import ./paperwork { SentCorrection, SentForm, SentStay, addition, form, send_form, try_correct }
 import ./scenes { log_in, move, try_add_piece, try_add_place, with_server }
 
 with scenarios
@@ -111,9 +111,8 @@ const invisible_names: Sql = """
 test "a stored name with an invisible character works as any other" {
   scenes.with_old_server(invisible_names, () => {
     desk = log_in("admin")
-    form = `{"reason":"Form 112","accession_numbers":["1921.4\u200b","1921.\t4"],"place_id":1,`
-      + `"at":"2020-01-01T00:00:00Z"}`
-    expect desk.post("/forms", form).status() == 201
+    sent = SentForm { accession_numbers: ["1921.4\u{200b}", "1921.\t4"], place_id: 1, at: day(1) }
+    expect send_form(desk, sent).status() == 201
     expect scenes.pieces_in(desk, 1, day(1)) == [1, 2]
     expect desk.get("/pieces/1/location").text_at("place.name") == "Vault\u{200e}"
 
@@ -128,13 +127,10 @@ test "a stored name with an invisible character works as any other" {
 test "a NUL gets 400 and its field, even if the change wouldn't fit the history" {
   scenes.with_gallery(g => {
     _ = move(g.desk, g.piece, g.vault, day(1))
-    form = """
-      \{"reason":"Form","accession_numbers":["1921.4"],"place_id":{g.vault},"at":"{day(4)}"}
-      """
-    expect_refused(g.desk.post("/forms", form.replace("Form", `Form\u0000`)), "reason")
-    expect g.desk.post("/forms", form).text_at("code") == "form_refused"
-    misnumbered = form.replace("1921.4", `1921.4\u0000`)
-    expect_refused(g.desk.post("/forms", misnumbered), "accession_numbers[0]")
+    misfit = form("1921.4", g.vault, day(4))
+    expect_refused(send_form(g.desk, SentForm { ..copy misfit, reason: "Form\u{0}" }), "reason")
+    expect send_form(g.desk, misfit).text_at("code") == "form_refused"
+    expect_refused(send_form(g.desk, form("1921.4\u{0}", g.vault, day(4))), "accession_numbers[0]")
 
     path = "/pieces/{g.piece}"
     again = json.object().put("place_id", g.vault).put("note", "\u{0}").finish()
@@ -171,7 +167,10 @@ test "a NUL in any text of any change to a history gets 400 and its field" {
     _ = scenes.try_add_trip(g, own_id, day(1), Clock.now() + 1h)
 
     at = day(if fits { 7 } else { 3 })
-    visit = "\"place_id\":{g.lab},\"moved_by\":\"Bo Lind\",\"note\":\"Torn\""
+    (moved_by, note) = ("Bo Lind", "Torn")
+    arrival = json.object().put("at", at).put("note", note)
+    a_move =
+      json.object().put("place_id", g.lab).put("at", at).put("moved_by", moved_by).put("note", note)
     amended = SentStay {
       ..addition(g.hall, day(2), day(4)),
       id: 1,
@@ -179,18 +178,21 @@ test "a NUL in any text of any change to a history gets 400 and its field" {
       note: "Crated",
     }
 
-    added = SentStay { ..addition(g.lab, at, day(9)), moved_by: "Bo Lind", note: "Torn" }
+    added = SentStay { ..addition(g.lab, at, day(9)), moved_by, note }
     correction = SentCorrection { reason: "Ledger", amend: [amended], add: [added], remove: [2] }
-    form = """
-      \{"reason":"Form","accession_numbers":["1987.12","1921.4"],{visit},"at":"{at}",
-      "until":"{day(9)}","from_place_id":{g.hall}}
-      """
+    paper = SentForm {
+      ..form("1987.12 1921.4", g.lab, at, day(9)),
+      from_place_id: g.hall,
+      moved_by,
+      note,
+    }
+
     _ = scenes.add_piece(g.desk, "1987.12")
     changes: List<(Text, Text, Int)> = [
-      ("/pieces/1/moves", "\{{visit},\"at\":\"{at}\"}", 3),
-      ("/trips/1/arrival", "\{\"note\":\"Torn\",\"at\":\"{at}\"}", 2),
+      ("/pieces/1/moves", a_move.finish(), 3),
+      ("/trips/1/arrival", arrival.finish(), 2),
       ("/pieces/1/corrections", json.encode(correction), 9),
-      ("/forms", form, 7),
+      ("/forms", json.encode(paper), 7),
     ]
 
     (path, body, text_count) = changes[which]

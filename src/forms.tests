@@ -7,7 +7,7 @@ import ./dates {
   day, jan_1, feb_1, feb_10, mar_1, mar_3, mar_4, mar_5, apr_1, apr_3, apr_5, jun_1, jun_2, jul_1,
   jul_2, jul_3,
 }
-import ./paperwork { SentStay, ending, try_correct }
+import ./paperwork { SentForm, SentStay, ending, form, send_form, try_correct }
 import ./scenes { Gallery, arrive, everything_stored, move, place_at }
 
 with scenarios
@@ -31,24 +31,6 @@ fn Gallery.add_usual(self, number: Str) -> Int {
   piece
 }
 
-// A field that's none isn't sent.
-data Sent is Json {
-  reason: Text = "Form 112",
-  accession_numbers: List<Text>,
-  place_id: Int,
-  at: Moment,
-  until: Moment? = none,
-  from_place_id: Int? = none,
-  moved_by: Text? = none,
-  note: Text? = none,
-}
-
-fn form(numbers: Str, place_id: Int, at: Moment, until: Moment? = none) -> Sent {
-  Sent { accession_numbers: numbers.words().map(number => Text(number)), place_id, at, until }
-}
-
-fn send(client: TestClient, sent: Sent) -> Reply { client.post("/forms", json.encode(sent)) }
-
 data Shown { place_id: Int, arrived_at: Moment, left_at: Moment? }
 data ShownPage is Json { items: List<Shown> }
 
@@ -71,7 +53,7 @@ test "a form puts a visit to the lab in the middle of a stay, as one correction"
   with_rita((g, rita) => {
     piece = g.add_usual("A")
     was = g.desk.get("/pieces/{piece}/stays")
-    sent = Sent {
+    sent = SentForm {
       ..form("A", g.lab, mar_3, mar_5),
       from_place_id: g.vault,
       moved_by: "Ann Roe",
@@ -79,7 +61,7 @@ test "a form puts a visit to the lab in the middle of a stay, as one correction"
     }
 
     keyed = rita.with_header("idempotency-key", "form 112")
-    reply = send(keyed, sent)
+    reply = send_form(keyed, sent)
     expect reply.status() == 201 and reply.int_at("corrections.size") == 1
     expect g.stays_of(piece) == [
       (g.vault, jan_1, mar_3),
@@ -110,9 +92,9 @@ test "a form puts a visit to the lab in the middle of a stay, as one correction"
     expect g.desk.get("/moves?person=ann+roe").int_at("items.size") == 2
 
     stored = everything_stored()
-    repeat = send(keyed, sent)
+    repeat = send_form(keyed, sent)
     expect repeat.status() == 201 and repeat.body == reply.body
-    expect in_the_way(send(rita, sent)) == "A already_there"
+    expect in_the_way(send_form(rita, sent)) == "A already_there"
     expect everything_stored() == stored
   })
 }
@@ -120,11 +102,11 @@ test "a form puts a visit to the lab in the middle of a stay, as one correction"
 test "stays that meet in one place aren't joined, so another form can go between them" {
   with_rita((g, rita) => {
     piece = g.add_usual("A")
-    expect send(rita, form("A", g.hall, mar_3)).status() == 201
+    expect send_form(rita, form("A", g.hall, mar_3)).status() == 201
     expect g.stays_of(piece)
       == [(g.vault, jan_1, mar_3), (g.hall, mar_3, jun_1), (g.hall, jun_1, none)]
 
-    expect send(rita, form("A", g.vault, mar_5)).status() == 201
+    expect send_form(rita, form("A", g.vault, mar_5)).status() == 201
     expect g.stays_of(piece) == [
       (g.vault, jan_1, mar_3),
       (g.hall, mar_3, mar_5),
@@ -140,17 +122,17 @@ test "stays that meet in one place aren't joined, so another form can go between
 test "a form can reach the next move, and can't cross it" {
   with_rita((g, rita) => {
     (a, _, c) = (g.add_usual("A"), g.add_usual("B"), g.add_usual("C"))
-    expect send(rita, form("A", g.lab, mar_3, jun_1)).status() == 201
+    expect send_form(rita, form("A", g.lab, mar_3, jun_1)).status() == 201
     expect g.stays_of(a) == [(g.vault, jan_1, mar_3), (g.lab, mar_3, jun_1), (g.hall, jun_1, none)]
 
     for until in [jun_1 + 1us, jun_2] {
-      expect in_the_way(send(rita, form("B", g.lab, mar_3, until))) == "B crosses_move"
+      expect in_the_way(send_form(rita, form("B", g.lab, mar_3, until))) == "B crosses_move"
     }
 
-    expect in_the_way(send(rita, form("B", g.lab, jun_1))) == "B crosses_move"
-    expect in_the_way(send(rita, form("B", g.hall, jun_1))) == "B already_there"
+    expect in_the_way(send_form(rita, form("B", g.lab, jun_1))) == "B crosses_move"
+    expect in_the_way(send_form(rita, form("B", g.hall, jun_1))) == "B already_there"
 
-    expect send(rita, form("C", g.lab, jul_1, jul_3)).status() == 201
+    expect send_form(rita, form("C", g.lab, jul_1, jul_3)).status() == 201
     expect g.stays_of(c) == [
       (g.vault, jan_1, jun_1),
       (g.hall, jun_1, jul_1),
@@ -165,12 +147,12 @@ test "a form fills part of a gap, or the rest of it" {
     piece = g.add_usual("A")
     expect try_correct(g.desk, piece, amend: [ending(1, feb_1)]).status() == 201
 
-    reply = send(rita, Sent { ..form("A", g.lab, feb_1, feb_10), from_place_id: g.hall })
+    reply = send_form(rita, SentForm { ..form("A", g.lab, feb_1, feb_10), from_place_id: g.hall })
     expect reply.status() == 201 and reply.json_at("corrections.0.stays.before") == "[]"
     expect place_at(g.desk, piece, feb_10) is none
 
-    expect in_the_way(send(rita, form("A", g.vault, mar_1, jun_2))) == "A crosses_move"
-    expect send(rita, form("A 1921.4", g.vault, mar_1)).status() == 201
+    expect in_the_way(send_form(rita, form("A", g.vault, mar_1, jun_2))) == "A crosses_move"
+    expect send_form(rita, form("A 1921.4", g.vault, mar_1)).status() == 201
     expect g.stays_of(piece) == [
       (g.vault, jan_1, feb_1),
       (g.lab, feb_1, feb_10),
@@ -197,15 +179,18 @@ test "a form that doesn't fit lists every piece in its way, and changes none" {
     stored = everything_stored()
     keyed = rita.with_header("idempotency-key", "form 112")
     for client in [rita, keyed, keyed] {
-      reply =
-        send(client, Sent { ..form("D A X C B", g.lab, mar_3, mar_5), from_place_id: g.vault })
+      reply = send_form(client, SentForm {
+        ..form("D A X C B", g.lab, mar_3, mar_5),
+        from_place_id: g.vault,
+      })
+
       expect in_the_way(reply)
         == "D crosses_move, X no_such_piece, C not_from_there, B already_there"
       expect everything_stored() == stored
     }
 
     // The refusal didn't use up the key.
-    reply = send(keyed, form("C A", g.lab, mar_3, mar_5))
+    reply = send_form(keyed, form("C A", g.lab, mar_3, mar_5))
     expect reply.status() == 201 and reply.int_at("corrections.size") == 2
     expect reply.int_at("corrections.0.piece_id") == c
       and reply.int_at("corrections.1.piece_id") == a
@@ -220,9 +205,9 @@ test "only a registrar can send a form, and one that takes a piece from its borr
     trip = scenes.try_add_trip(g, id, day(11), Clock.now() + 24h).int_at("id")
 
     sent = form("1921.4", g.vault, day(21))
-    expect send(anonymous(), sent).status() == 401 and send(cleo, sent).status() == 403
+    expect send_form(anonymous(), sent).status() == 401 and send_form(cleo, sent).status() == 403
     expect cleo.get("/trips/{trip}/location").status() == 200
-    expect send(rita, sent).status() == 201
+    expect send_form(rita, sent).status() == 201
     expect cleo.get("/trips/{trip}/location").status() == 404
   })
 }
@@ -239,15 +224,15 @@ test "a bad field is named, before any piece is looked at" {
       (form(numbers(201), g.lab, mar_3), "accession_numbers"),
       (form("1921.4 X 1921.4", 999, mar_3), "accession_numbers"),
       (form("X", 999, tomorrow), "place_id"),
-      (Sent { ..copy good, from_place_id: 999 }, "from_place_id"),
-      (Sent { ..copy good, reason: " " }, "reason"),
-      (Sent { ..copy good, reason: "r".repeat(501) }, "reason"),
-      (Sent { ..copy good, moved_by: "" }, "moved_by"),
-      (Sent { ..copy good, moved_by: "m".repeat(501) }, "moved_by"),
-      (Sent { ..copy good, note: "n".repeat(4_001) }, "note"),
+      (SentForm { ..copy good, from_place_id: 999 }, "from_place_id"),
+      (SentForm { ..copy good, reason: " " }, "reason"),
+      (SentForm { ..copy good, reason: "r".repeat(501) }, "reason"),
+      (SentForm { ..copy good, moved_by: "" }, "moved_by"),
+      (SentForm { ..copy good, moved_by: "m".repeat(501) }, "moved_by"),
+      (SentForm { ..copy good, note: "n".repeat(4_001) }, "note"),
     ]
     for (sent, field) in bad {
-      reply = send(rita, sent)
+      reply = send_form(rita, sent)
       expect reply.status() == 400 and reply.text_at("field") == field
     }
 
@@ -257,12 +242,12 @@ test "a bad field is named, before any piece is looked at" {
       (form("X", g.lab, mar_3, tomorrow), "until"),
     ]
     for (sent, field) in early {
-      reply = send(rita, sent)
+      reply = send_form(rita, sent)
       expect reply.status() == 400
       expect reply.text_at("code") == "future" and reply.text_at("field") == field
     }
 
-    expect send(rita, form(numbers(200), g.lab, mar_3)).int_at("pieces.size") == 200
+    expect send_form(rita, form(numbers(200), g.lab, mar_3)).int_at("pieces.size") == 200
   })
 }
 
@@ -276,12 +261,12 @@ test "accession numbers are matched exactly" {
   scenes.with_old_server(odd_numbers, () => {
     desk = scenes.log_in("admin")
     for number in ["1921.A", " 1921.a", "1921", "1921.%", "", "9".repeat(501)] {
-      reply = send(desk, Sent { accession_numbers: [number], place_id: 1, at: mar_3 })
+      reply = send_form(desk, SentForm { accession_numbers: [number], place_id: 1, at: mar_3 })
       expect in_the_way(reply) == "{number} no_such_piece"
     }
 
     accession_numbers: List<Text> = ["1921.a ", `a,"b"\`, "NULL", "1921.a"]
-    reply = send(desk, Sent { accession_numbers, place_id: 1, at: mar_3 })
+    reply = send_form(desk, SentForm { accession_numbers, place_id: 1, at: mar_3 })
     expect List.filled_by(4, i => reply.int_at("corrections.{i}.piece_id")) == [2, 4, 3, 1]
   })
 }
@@ -291,9 +276,9 @@ test "a text with a NUL gets 400, as in a correction" {
     _ = g.add_usual("A")
     (good, stored) = (form("A", g.lab, mar_3), everything_stored())
     expect try_correct(rita, 2, remove: [1], reason: "Form\u{0}").status() == 400
-    expect send(rita, form("A\u{0}", g.lab, mar_3)).status() == 400
-    expect send(rita, Sent { ..copy good, note: "\u{0}" }).status() == 400
-    expect send(rita, Sent { ..copy good, reason: "Form\u{0}" }).status() == 400
+    expect send_form(rita, form("A\u{0}", g.lab, mar_3)).status() == 400
+    expect send_form(rita, SentForm { ..copy good, note: "\u{0}" }).status() == 400
+    expect send_form(rita, SentForm { ..copy good, reason: "Form\u{0}" }).status() == 400
     expect everything_stored() == stored
   })
 }
@@ -318,9 +303,9 @@ test "a retry of a form whose reply was too large to keep is told that it's done
     }
 
     keyed = rita.with_header("idempotency-key", "form 112")
-    sent = Sent { ..form(listed, g.lab, mar_3, mar_5), note: "n".repeat(4_000) }
-    expect send(keyed, sent).status() == 201
-    repeat = send(keyed, sent)
+    sent = SentForm { ..form(listed, g.lab, mar_3, mar_5), note: "n".repeat(4_000) }
+    expect send_form(keyed, sent).status() == 201
+    repeat = send_form(keyed, sent)
     expect repeat.status() == 409 and repeat.text_at("code") == "already_done"
     expect counts() == List.filled(200, ["3", "1"])
   })
@@ -330,7 +315,7 @@ test "a retry of a form whose reply was too large to keep is told that it's done
 fn Gallery.race(self, rita: TestClient, listed: Str, at: Moment, until: Moment) -> List<Int> {
   backwards = listed.words().list().reversed().join(" ")
   both = [form(listed, @lab, mar_3, mar_5), form(backwards, @lab, at, until)]
-  tasks.map_index(2, i => send(rita, both[i]).status()).sorted()
+  tasks.map_index(2, i => send_form(rita, both[i]).status()).sorted()
 }
 
 test "two forms for the same fifty pieces, in opposite orders, take turns" {
@@ -362,7 +347,7 @@ test "a form, a move and a correction of the same stays take turns" {
   with_rita((g, rita) => {
     (a, b) = (g.add_usual("A"), g.add_usual("B"))
     statuses = simulate(only: [], () => tasks.map_index(3, i => match i {
-      0 => send(rita, form("A B", g.lab, jul_1, jul_3)).status()
+      0 => send_form(rita, form("A B", g.lab, jul_1, jul_3)).status()
       1 => move(g.desk, b, g.vault, jul_2).status()
       else => try_correct(g.desk, a, amend: [SentStay { id: 2, note: "Torn" }]).status()
     }))
@@ -382,7 +367,10 @@ test "an arrival that's sent with the form for the piece's return can't take it 
     _ = move(g.desk, g.piece, g.borrower, day(12))
     trip = scenes.try_add_trip(g, id, day(11), Clock.now() + 24h).int_at("id")
     statuses = simulate(only: [], () => tasks.map_index(2, i => {
-      if i == 0 { return send(rita, form("1921.4", g.vault, day(21))).status() }
+      if i == 0 {
+        return send_form(rita, form("1921.4", g.vault, day(21))).status()
+      }
+
       arrive(cleo, trip, day(22)).status()
     }))
 
@@ -399,10 +387,10 @@ test "a form is entered for all of its pieces or none, whatever fails, and a ret
     entered: List<List<Text?>> = [["4", "1"], ["4", "1"]]
     (keyed, sent) =
       (rita.with_header("idempotency-key", "form 112"), form("A B", g.lab, mar_3, mar_5))
-    reply = simulate(() => send(keyed, sent))
+    reply = simulate(() => send_form(keyed, sent))
     expect counts() == entered or everything_stored() == untouched and reply.end is not :status(201)
 
-    expect send(keyed, sent).status() == 201
+    expect send_form(keyed, sent).status() == 201
     expect counts() == entered
   })
 }

@@ -7,7 +7,7 @@ import server/scenarios { TestClient, anonymous }
 import server/test_db
 import server/two_worlds
 import ./dates { day }
-import ./paperwork { SentStay, addition, ending, reopening, try_correct }
+import ./paperwork { SentForm, SentStay, addition, ending, reopening, send_form, try_correct }
 import ./scenes { Gallery, arrive, move, with_gallery, with_server }
 
 with scenarios
@@ -30,7 +30,6 @@ fn set_up_courier(name: Str) -> Customer {
   // The test copies these requests, so between them they have every field.
   stay = move(desk, piece, room, day(1)).int_at("id")
   mistaken = move(desk, piece, borrower, day(2)).int_at("id")
-  signed = "\"moved_by\":\"Porter of {name}\",\"note\":\"Note of {name}\""
   (reason, moved_by, note) = ("Form of {name}", "Porter of {name}", "Note of {name}")
   amended = [SentStay { ..reopening(stay), moved_by, note }]
   added = [
@@ -40,11 +39,18 @@ fn set_up_courier(name: Str) -> Customer {
   expect try_correct(desk, piece, amended, added, [mistaken], reason).status() == 201
   _ = try_correct(desk, piece, amend: [SentStay { id: stay, note }], reason: reason)
 
-  form = """
-    \{"reason":"Form of {name}","accession_numbers":["Piece of {name}"],"place_id":{room},
-    "at":"{day(-8)}","until":"{day(-7)}","from_place_id":{borrower},{signed}}
-    """
-  expect desk.post("/forms", form).status() == 201
+  paper = SentForm {
+    reason,
+    accession_numbers: ["Piece of {name}"],
+    place_id: room,
+    at: day(-8),
+    until: day(-7),
+    from_place_id: borrower,
+    moved_by,
+    note,
+  }
+
+  expect send_form(desk, paper).status() == 201
 
   trips =
     List.filled_by(2, _ => scenes.try_add_trip(g, id, day(1), Clock.now() + 240h).int_at("id"))

@@ -1,5 +1,5 @@
-// Corrections as tests send them. These are written apart from the service's own types, so they can
-// hold what it should refuse. A field that's none isn't sent.
+// Corrections and forms as tests send them. These are written apart from the service's own types,
+// so they can hold what it should refuse. A field that's none isn't sent.
 import json { Json }
 import server/scenarios { Reply, TestClient }
 
@@ -37,4 +37,24 @@ pub fn try_correct(
 ) -> Reply {
   sent = SentCorrection { reason, amend, add, remove }
   client.post("/pieces/{piece}/corrections", json.encode(sent))
+}
+
+pub data SentForm is Json {
+  reason: Text = "Form 112",
+  accession_numbers: List<Text>,
+  place_id: Int,
+  at: Moment,
+  until: Moment? = none,
+  from_place_id: Int? = none,
+  moved_by: Text? = none,
+  note: Text? = none,
+}
+
+// `numbers` has a space between each accession number and the next.
+pub fn form(numbers: Str, place_id: Int, at: Moment, until: Moment? = none) -> SentForm {
+  SentForm { accession_numbers: numbers.words().map(number => Text(number)), place_id, at, until }
+}
+
+pub fn send_form(client: TestClient, sent: SentForm) -> Reply {
+  client.post("/forms", json.encode(sent))
 }

@@ -5,7 +5,7 @@ import keys { KeyChecks }
 import server/scenarios { TestClient }
 import server/test_db
 import ./dates { day }
-import ./paperwork { SentStay, try_correct }
+import ./paperwork { SentForm, SentStay, send_form, try_correct }
 import ./scenes { with_gallery }
 
 with scenarios
@@ -273,17 +273,6 @@ fn Model.expect_record(edit self, expected: Record, made: Record) {
   @records.push(record)
 }
 
-data SentForm is Json {
-  reason: Text,
-  accession_numbers: List<Text>,
-  place_id: Int,
-  at: Moment,
-  until: Moment?,
-  from_place_id: Int?,
-  moved_by: Text?,
-  note: Text?,
-}
-
 data InTheWay is Json { accession_number: Text, code: Text }
 data Records is Json { corrections: List<Record> }
 type Fit = fits(Replaced) | refused(Text)
@@ -326,7 +315,7 @@ fn World.try_form(self, edit model: Model, desk: Desk, paper: Paper) {
     note: given.note,
   }
 
-  reply = @desks[Int(desk)].post("/forms", json.encode(sent))
+  reply = send_form(@desks[Int(desk)], sent)
   if sent.until is some(until) and until <= sent.at {
     expect reply.status() == 400
     return

@@ -2,7 +2,7 @@ import keys { KeyChecks }
 import tasks
 import server/scenarios { wait }
 import ./dates { day, feb_1, mar_1, mar_2, mar_3, mar_15, mar_30, apr_1, apr_2, apr_3 }
-import ./paperwork { SentStay, addition, ending, reopening, try_correct }
+import ./paperwork { SentStay, addition, ending, form, reopening, send_form, try_correct }
 import ./scenes { Gallery, add_person, arrive, move, place_at, try_add_trip, with_gallery }
 
 with scenarios
@@ -345,11 +345,7 @@ test "a day away from the borrower ends a trip, and only one that starts later g
     _ = move(g.desk, g.piece, g.vault, day(1))
     first = try_add_trip(g, id, mar_1, tomorrow).int_at("id")
     expect arrive(cleo, first, mar_2).status() == 201
-    day_away = """
-      \{"reason":"Repair","accession_numbers":["1921.4"],"place_id":{g.lab},
-      "at":"{apr_1}","until":"{apr_2}"}
-      """
-    expect g.desk.post("/forms", day_away).status() == 201
+    expect send_form(g.desk, form("1921.4", g.lab, apr_1, apr_2)).status() == 201
     expect_no_access(cleo, first)
     expect cleo.get("/places/{g.borrower}/contents").status() == 403
 
@@ -370,15 +366,11 @@ test "a courier who calls just as the piece comes home can't take it away, or se
   with_lake((g, cleo, lake) => {
     _ = move(g.desk, g.piece, lake, mar_2)
     expect try_correct(g.desk, g.piece, amend: [ending(2, mar_30)]).status() == 201
-    form = """
-      \{"reason":"Home","accession_numbers":["1921.4"],"place_id":{g.hall},
-      "at":"{apr_1}","until":"{apr_3}"}
-      """
     replies = simulate(only: [], () => tasks.map_index(3, i => match i {
       0 => arrive(cleo, 1, apr_2)
       1 => cleo.get("/trips/1/location")
       _ if way == "correction" => try_correct(g.desk, g.piece, add: [addition(g.hall, apr_1)])
-      _ if way == "form" => g.desk.post("/forms", form)
+      _ if way == "form" => send_form(g.desk, form("1921.4", g.hall, apr_1, apr_3))
       else => move(g.desk, g.piece, g.hall, apr_1)
     }))
 

@@ -3,7 +3,7 @@ import tasks
 import time
 import server/scenarios { Reply, TestClient, anonymous }
 import ./dates { day, mar_1, mar_2, mar_3 }
-import ./paperwork { try_correct }
+import ./paperwork { form, send_form, try_correct }
 import ./scenes { Gallery, arrive, move, pieces_in, place_at, with_gallery }
 
 with scenarios
@@ -151,10 +151,7 @@ test "a courier lists the pieces that have arrived, now or at an instant, as a r
 test "a courier's list has pages, and arrivals that came from a form" {
   with_shipment(s => {
     _ = s.send_all()
-    form = """
-      \{"reason":"Loan","accession_numbers":["A","B","C"],"place_id":{s.g.borrower},"at":"{mar_2}"}
-      """
-    expect s.g.desk.post("/forms", form).status() == 201
+    expect send_form(s.g.desk, form("A B C", s.g.borrower, mar_2)).status() == 201
 
     first = s.cleo.get("{s.harbor()}?limit=2")
     expect pieces_on(first) == [s.a, s.b]
