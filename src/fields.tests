@@ -164,7 +164,7 @@ test "a NUL in any text of any change to a history gets 400 and its field" {
   scenes.with_gallery(g => {
     _ = (move(g.desk, g.piece, g.vault, day(3)), move(g.desk, g.piece, g.hall, day(5)))
     own_id = g.desk.get("/accounts").text_at("items.0.id")
-    _ = scenes.try_add_trip(g, own_id, day(1), Clock.now() + 1h)
+    _ = scenes.add_trip(g.desk, g.trip(own_id, day(1)))
 
     at = day(if fits { 7 } else { 3 })
     (moved_by, note) = ("Bo Lind", "Torn")
@@ -215,6 +215,6 @@ test "a NUL in a new piece, place or trip gets 400 and its field too" {
   scenes.with_gallery(g => {
     expect_refused(g.desk.post("/pieces", `{"accession_number":"A","title":"A\u0000B"}`), "title")
     expect_refused(try_add_place(g.desk, "A\u{0}B"), "name")
-    expect_refused(scenes.try_add_trip(g, "A\u{0}B", day(1), day(2)), "courier_id")
+    expect_refused(scenes.try_add_trip(g.desk, g.trip("A\u{0}B", day(1), day(2))), "courier_id")
   })
 }

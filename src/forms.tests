@@ -202,7 +202,7 @@ test "only a registrar can send a form, and one that takes a piece from its borr
   with_rita((g, rita) => {
     (id, cleo) = scenes.add_person(g.desk, "cleo", "courier")
     _ = move(g.desk, g.piece, g.borrower, day(12))
-    trip = scenes.try_add_trip(g, id, day(11), Clock.now() + 24h).int_at("id")
+    trip = scenes.add_trip(g.desk, g.trip(id, day(11)))
 
     sent = form("1921.4", g.vault, day(21))
     expect send_form(anonymous(), sent).status() == 401 and send_form(cleo, sent).status() == 403
@@ -365,7 +365,7 @@ test "an arrival that's sent with the form for the piece's return can't take it 
   with_rita((g, rita) => {
     (id, cleo) = scenes.add_person(g.desk, "cleo", "courier")
     _ = move(g.desk, g.piece, g.borrower, day(12))
-    trip = scenes.try_add_trip(g, id, day(11), Clock.now() + 24h).int_at("id")
+    trip = scenes.add_trip(g.desk, g.trip(id, day(11)))
     statuses = simulate(only: [], () => tasks.map_index(2, i => {
       if i == 0 {
         return send_form(rita, form("1921.4", g.vault, day(21))).status()

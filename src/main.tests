@@ -8,7 +8,7 @@ import server/test_db
 import server/two_worlds
 import ./dates { day }
 import ./paperwork { SentForm, SentStay, addition, ending, reopening, send_form, try_correct }
-import ./scenes { Gallery, arrive, move, with_gallery, with_server }
+import ./scenes { Gallery, SentTrip, arrive, move, with_gallery, with_server }
 
 with scenarios
 with Keys, KeyChecks = scenes.fake_keys()
@@ -25,7 +25,6 @@ fn set_up_courier(name: Str) -> Customer {
   room = scenes.add_place(desk, "Room of {name}")
   borrower = scenes.add_place(desk, "Museum of {name}", "loan")
   piece = scenes.add_piece(desk, "Piece of {name}")
-  g = Gallery { desk, piece, hall: room, vault: room, lab: room, borrower }
 
   // The test copies these requests, so between them they have every field.
   stay = move(desk, piece, room, day(1)).int_at("id")
@@ -52,8 +51,15 @@ fn set_up_courier(name: Str) -> Customer {
 
   expect send_form(desk, paper).status() == 201
 
-  trips =
-    List.filled_by(2, _ => scenes.try_add_trip(g, id, day(1), Clock.now() + 240h).int_at("id"))
+  trip = SentTrip {
+    courier_id: id,
+    piece_id: piece,
+    place_id: borrower,
+    starts_at: day(1),
+    ends_at: Clock.now() + 240h,
+  }
+
+  trips = List.filled_by(2, _ => scenes.add_trip(desk, trip))
   _ = courier.get("/trips?after={courier.get("/trips?limit=1").text_at("next")}")
   arrival = json.object().put("at", Clock.now()).put("note", "Crate dented").finish()
   arrived = courier.post("/trips/{trips[0]}/arrival", arrival).int_at("id")
@@ -112,10 +118,10 @@ test "a stranger can read nothing but the health check" {
 // Cleo is traveling with the gallery's piece. She traveled with `other` once, and will tomorrow.
 fn set_up_trips(g: Gallery, other: Int) -> TestClient {
   (id, cleo) = scenes.add_person(g.desk, "cleo", "courier")
-  elsewhere = Gallery { ..copy g, piece: other }
-  _ = scenes.try_add_trip(g, id, day(1), Clock.now() + 12h)
-  _ = scenes.try_add_trip(elsewhere, id, day(1), day(9))
-  _ = scenes.try_add_trip(elsewhere, id, Clock.now() + 24h, Clock.now() + 48h)
+  now = Clock.now()
+  _ = scenes.add_trip(g.desk, g.trip(id, day(1), now + 12h))
+  _ = scenes.add_trip(g.desk, SentTrip { ..g.trip(id, day(1), day(9)), piece_id: other })
+  _ = scenes.add_trip(g.desk, SentTrip { ..g.trip(id, now + 24h, now + 48h), piece_id: other })
   cleo
 }
 

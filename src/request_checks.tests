@@ -90,7 +90,7 @@ test "a stranger or a courier who may not use a route is told that first" {
     expect cleo.get("/trips/1/location?date=1").status() == 400
     expect cleo.call("GET", "/trips/1/location", `{"date":1}`).status() == 400
 
-    _ = scenes.try_add_trip(g, id, day(1), Clock.now() + 24h)
+    _ = scenes.add_trip(g.desk, g.trip(id, day(1)))
     for (method, path, _) in routes {
       for client in [anonymous(), cleo] {
         if path == "/logout" and client.name == "cleo" { continue }
@@ -178,7 +178,7 @@ test "a question in a body is refused, after the caller and the query are checke
 test "a change with a field that it doesn't take isn't made" {
   with_gallery(g => {
     (id, cleo) = scenes.add_person(g.desk, "cleo", "courier")
-    trip = scenes.try_add_trip(g, id, mar_1, Clock.now() + 24h).int_at("id")
+    trip = scenes.add_trip(g.desk, g.trip(id, mar_1))
     expect_unknown(g.desk.call("DELETE", "/trips/{trip}", `{"dry_run": true}`), "dry_run")
     for action in ["disable", "reset"] {
       expect_unknown(g.desk.post("/accounts/{id}/{action}", `{"x": 1}`), "x")
@@ -213,7 +213,7 @@ fn body_fields(method: Str, path: Str) -> Str {
 fn with_every_route(scene: fn(scenarios.TestClient)) {
   with_gallery(g => {
     id = g.desk.get("/accounts").text_at("items.0.id")
-    expect scenes.try_add_trip(g, id, day(1), Clock.now() + 24h).int_at("id") == 1
+    expect scenes.add_trip(g.desk, g.trip(id, day(1))) == 1
     scene(g.desk)
   })
 }

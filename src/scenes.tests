@@ -1,6 +1,6 @@
 // Helpers for tests that run the real server beside an empty database, on a simulated network and
 // clock. The clock starts on 2027-03-01, just after 09:00 UTC.
-import json
+import json { Json }
 import keys { FakeKeys }
 import sql
 import server/db { Schema }
@@ -107,15 +107,32 @@ pub fn add_person(by: TestClient, name: Str, role: Str) -> (Text, TestClient) {
   (added.text_at("id"), log_in(name))
 }
 
-// Sends the courier to the gallery's borrower, with its piece.
-pub fn try_add_trip(g: Gallery, courier_id: Str, starts_at: Moment, ends_at: Moment) -> Reply {
-  body = json.object()
-    .put("courier_id", courier_id)
-    .put("piece_id", g.piece)
-    .put("place_id", g.borrower)
-    .put("starts_at", starts_at)
-    .put("ends_at", ends_at)
-  g.desk.post("/trips", body.finish())
+pub data SentTrip is Json {
+  courier_id: Text,
+  piece_id: Int,
+  place_id: Int,
+  starts_at: Moment,
+  ends_at: Moment,
+}
+
+// A trip with the gallery's piece, to its borrower. Unless it's given an end, it lasts until
+// tomorrow.
+pub fn Gallery.trip(self, courier_id: Str, starts_at: Moment, ends_at: Moment? = none) -> SentTrip {
+  SentTrip {
+    courier_id,
+    piece_id: @piece,
+    place_id: @borrower,
+    starts_at,
+    ends_at: ends_at else (Clock.now() + 24h),
+  }
+}
+
+pub fn try_add_trip(client: TestClient, trip: SentTrip) -> Reply {
+  client.post("/trips", json.encode(trip))
+}
+
+pub fn add_trip(client: TestClient, trip: SentTrip) -> Int {
+  try_add_trip(client, trip).int_at("id")
 }
 
 pub fn arrive(courier: TestClient, trip: Int, at: Moment) -> Reply {

@@ -6,7 +6,7 @@ import server/scenarios { TestClient }
 import server/test_db
 import ./dates { day }
 import ./paperwork { SentForm, SentStay, send_form, try_correct }
-import ./scenes { with_gallery }
+import ./scenes { SentTrip, with_gallery }
 
 with scenarios
 with Keys, KeyChecks = scenes.fake_keys()
@@ -116,12 +116,12 @@ fn with_world(scene: fn(World)) {
   with_gallery(g => {
     (_, rita) = scenes.add_person(g.desk, "rita", "registrar")
     (id, courier) = scenes.add_person(g.desk, "cleo", "courier")
-    lent = scenes.Gallery { ..copy g, piece: scenes.add_piece(g.desk, "1987.12") }
+    lent = scenes.add_piece(g.desk, "1987.12")
     scene(World {
       desks: [g.desk, rita],
       courier,
-      trip: scenes.try_add_trip(lent, id, day(2), Clock.now() + 1h).int_at("id"),
-      pieces: [g.piece, lent.piece],
+      trip: scenes.add_trip(g.desk, SentTrip { ..g.trip(id, day(2)), piece_id: lent }),
+      pieces: [g.piece, lent],
       rooms: [g.hall, g.vault, scenes.add_place(g.desk, "Lake Museum", "loan"), g.borrower],
     })
   })

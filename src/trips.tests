@@ -3,7 +3,9 @@ import tasks
 import server/scenarios { wait }
 import ./dates { day, feb_1, mar_1, mar_2, mar_3, mar_15, mar_30, apr_1, apr_2, apr_3 }
 import ./paperwork { SentStay, addition, ending, form, reopening, send_form, try_correct }
-import ./scenes { Gallery, add_person, arrive, move, place_at, try_add_trip, with_gallery }
+import ./scenes {
+  Gallery, SentTrip, add_person, arrive, move, place_at, try_add_trip, with_gallery,
+}
 
 with scenarios
 with Keys, KeyChecks = scenes.fake_keys()
@@ -11,7 +13,7 @@ with Keys, KeyChecks = scenes.fake_keys()
 test "a courier sees their piece, and records its arrival at the borrower" {
   with_gallery(g => {
     (id, cleo) = add_person(g.desk, "cleo", "courier")
-    trip = try_add_trip(g, id, day(5), Clock.now() + 1h).int_at("id")
+    trip = scenes.add_trip(g.desk, g.trip(id, day(5)))
     expect cleo.get("/trips").text_at("items.0.place") == "Harbor Museum"
     expect cleo.get("/trips/{trip}/location").json_at("place") == "null"
 
@@ -35,7 +37,7 @@ test "an arrival is saved with its note and the courier's name, even if that's a
   role = each("courier", "registrar")
   with_gallery(g => {
     (id, cleo) = add_person(g.desk, "cleo", role)
-    trip = try_add_trip(g, id, day(1), Clock.now() + 1h).int_at("id")
+    trip = scenes.add_trip(g.desk, g.trip(id, day(1)))
     reply = cleo.post("/trips/{trip}/arrival", `{"note":"Crate dented"}`)
     expect reply.text_at("note") == "Crate dented" and reply.is_time_near("arrived_at", 0s)
     expect reply.text_at("moved_by") == "cleo" and reply.text_at("recorded_by") == "cleo"
@@ -52,7 +54,7 @@ test "a trip works only for its courier, from its start until it ends or is canc
   with_gallery(g => {
     (id, cleo) = add_person(g.desk, "cleo", "courier")
     (_, carl) = add_person(g.desk, "carl", "courier")
-    trip = try_add_trip(g, id, Clock.now() + 1m, Clock.now() + 2m).int_at("id")
+    trip = scenes.add_trip(g.desk, g.trip(id, Clock.now() + 1m, Clock.now() + 2m))
     expect_no_access(cleo, trip)
 
     wait(90s)
@@ -65,7 +67,7 @@ test "a trip works only for its courier, from its start until it ends or is canc
     expect cleo.get("/trips").int_at("items.size") == 0
     expect g.desk.get("/trips").int_at("items.size") == 1
 
-    canceled = try_add_trip(g, id, day(1), Clock.now() + 1h).int_at("id")
+    canceled = scenes.add_trip(g.desk, g.trip(id, day(1)))
     expect g.desk.delete("/trips/{canceled}").status() == 204
     expect_no_access(cleo, canceled)
   })
@@ -75,7 +77,7 @@ test "a saved reply to an arrival is repeated only to its courier, while they're
   with_gallery(g => {
     (id, cleo) = add_person(g.desk, "cleo", "courier")
     (_, carl) = add_person(g.desk, "carl", "courier")
-    trip = try_add_trip(g, id, day(1), Clock.now() + 1h).int_at("id")
+    trip = scenes.add_trip(g.desk, g.trip(id, day(1)))
     first = arrive_once(cleo, trip)
     expect first.status() == 201 and arrive_once(cleo, trip).body == first.body
     expect arrive_once(carl, trip).status() == 404
@@ -92,7 +94,7 @@ fn arrive_once(courier: scenarios.TestClient, trip: Int) -> scenarios.Reply {
 test "a courier who is disabled loses a trip that's under way" {
   with_gallery(g => {
     (id, cleo) = add_person(g.desk, "cleo", "courier")
-    trip = try_add_trip(g, id, day(1), Clock.now() + 1h).int_at("id")
+    trip = scenes.add_trip(g.desk, g.trip(id, day(1)))
     expect g.desk.post("/accounts/{id}/disable", "").status() == 204
     expect cleo.get("/trips").status() == 401 and cleo.get("/trips/{trip}/location").status() == 401
     expect arrive_once(cleo, trip).status() == 401
@@ -102,20 +104,21 @@ test "a courier who is disabled loses a trip that's under way" {
 test "a trip needs an account, a piece, a borrower and some time" {
   with_gallery(g => {
     (id, _) = add_person(g.desk, "cleo", "courier")
-    expect try_add_trip(g, "nobody", day(1), day(2)).text_at("field") == "courier_id"
-    expect try_add_trip(Gallery { ..copy g, piece: 999 }, id, day(1), day(2)).text_at("field")
-      == "piece_id"
-    expect try_add_trip(Gallery { ..copy g, borrower: g.vault }, id, day(1), day(2))
-        .text_at("field")
-      == "place_id"
-    expect try_add_trip(g, id, day(1), day(1)).status() == 400
+    good = g.trip(id, day(1), day(2))
+    bad = [
+      (SentTrip { ..copy good, courier_id: "nobody" }, "courier_id"),
+      (SentTrip { ..copy good, piece_id: 999 }, "piece_id"),
+      (SentTrip { ..copy good, place_id: g.vault }, "place_id"),
+    ]
+    for (trip, field) in bad { expect try_add_trip(g.desk, trip).text_at("field") == field }
+    expect try_add_trip(g.desk, g.trip(id, day(1), day(1))).status() == 400
   })
 }
 
 test "when a courier and a desk move a piece at the same instant, one succeeds" {
   with_gallery(g => {
     (id, cleo) = add_person(g.desk, "cleo", "courier")
-    trip = try_add_trip(g, id, day(1), Clock.now() + 1h).int_at("id")
+    trip = scenes.add_trip(g.desk, g.trip(id, day(1)))
     statuses = tasks.map_index(2, i => {
       if i == 0 { return move(g.desk, g.piece, g.lab, day(2)).status() }
       arrive(cleo, trip, day(2)).status()
@@ -127,38 +130,39 @@ test "when a courier and a desk move a piece at the same instant, one succeeds" 
 
 // ## A piece that has left the borrower
 
-// Cleo's trip is trip 1, from day 11. The piece is in the vault from day 1, which is stay 1, and at
-// the borrower from day 12, which is stay 2.
-fn with_loan(scene: fn(Gallery, scenarios.TestClient)) {
+// Cleo's trip is trip 1, to Harbor Museum from March 1. The piece is in the vault from January 1,
+// which is stay 1. The scene is also given another borrower, Lake Museum.
+fn with_trip(scene: fn(Gallery, scenarios.TestClient, Int)) {
   with_gallery(g => {
     (id, cleo) = add_person(g.desk, "cleo", "courier")
     _ = move(g.desk, g.piece, g.vault, day(1))
-    expect try_add_trip(g, id, day(11), Clock.now() + 24h).int_at("id") == 1
-    expect arrive(cleo, 1, day(12)).status() == 201
-    scene(g, cleo)
+    expect scenes.add_trip(g.desk, g.trip(id, mar_1)) == 1
+    scene(g, cleo, scenes.add_place(g.desk, "Lake Museum", "loan"))
   })
 }
 
 test "a piece's return ends its trip" {
-  with_loan((g, cleo) => {
-    expect move(g.desk, g.piece, g.vault, day(21)).status() == 201
+  with_trip((g, cleo, _) => {
+    expect arrive(cleo, 1, mar_2).status() == 201
+    expect move(g.desk, g.piece, g.vault, apr_1).status() == 201
     expect cleo.get("/trips/1/location").status() == 404
-    expect arrive(cleo, 1, day(22)).status() == 404
+    expect arrive(cleo, 1, apr_2).status() == 404
     expect cleo.get("/trips").int_at("items.size") == 0
     expect scenes.listed(g.desk.get("/trips"), "id") == [1]
-    expect place_at(g.desk, g.piece, day(31)) == g.vault
+    expect place_at(g.desk, g.piece, apr_3) == g.vault
   })
 }
 
 test "correcting a mistaken return reopens the trip, and leaving for no known place ends it" {
-  with_loan((g, cleo) => {
-    _ = move(g.desk, g.piece, g.vault, day(21))
+  with_trip((g, cleo, _) => {
+    expect arrive(cleo, 1, mar_2).status() == 201
+    _ = move(g.desk, g.piece, g.vault, apr_1)
     expect try_correct(g.desk, g.piece, amend: [reopening(2)], remove: [3]).status() == 201
     expect scenes.listed(cleo.get("/trips"), "id") == [1]
     seen = cleo.get("/trips/1/location")
-    expect seen.text_at("place") == "Harbor Museum" and seen.text_at("since") == "{day(12)}"
+    expect seen.text_at("place") == "Harbor Museum" and seen.text_at("since") == "{mar_2}"
 
-    expect try_correct(g.desk, g.piece, amend: [ending(2, day(20))]).status() == 201
+    expect try_correct(g.desk, g.piece, amend: [ending(2, mar_30)]).status() == 201
     expect_no_access(cleo, 1)
   })
 }
@@ -169,7 +173,7 @@ test "leaving the borrower ends a trip only if it's later than the trip's start"
     (id, cleo) = add_person(g.desk, "cleo", "courier")
     _ = move(g.desk, g.piece, g.borrower, day(1))
     _ = move(g.desk, g.piece, g.vault, if is_later { day(11) + 1us } else { day(11) })
-    trip = try_add_trip(g, id, day(11), Clock.now() + 24h).int_at("id")
+    trip = scenes.add_trip(g.desk, g.trip(id, day(11)))
     if is_later { return expect_no_access(cleo, trip) }
 
     expect cleo.get("/trips/{trip}/location").text_at("place") == "Vault"
@@ -202,8 +206,8 @@ test "in every history, a trip lasts exactly until the piece leaves its borrower
     var under_way = List<Int>(), listed_on = List.filled(4, List<Int>())
     for n in 0..16 {
       days = [first_two[0], first_two[1], Whereabouts.all[n / 4], Whereabouts.all[n % 4]]
-      lent = Gallery { ..copy g, piece: scenes.add_piece(g.desk, "2001.{n}") }
-      trip = try_add_trip(lent, id, day(2), Clock.now() + 1h).int_at("id")
+      piece = scenes.add_piece(g.desk, "2001.{n}")
+      trip = scenes.add_trip(g.desk, SentTrip { ..g.trip(id, day(2)), piece_id: piece })
       for at, where_it_was in days {
         if where_it_was is :unknown { continue }
         left_at: Moment? = if at == 3 { none } else { day(at + 2) }
@@ -212,7 +216,7 @@ test "in every history, a trip lasts exactly until the piece leaves its borrower
           left_at: some(left_at),
         }
 
-        expect try_correct(g.desk, lent.piece, add: [stay]).status() == 201
+        expect try_correct(g.desk, piece, add: [stay]).status() == 201
       }
 
       // Leaving as day 2 begins isn't later than the trip's start.
@@ -221,7 +225,7 @@ test "in every history, a trip lasts exactly until the piece leaves its borrower
       } else {
         under_way.push(trip)
         for at, where_it_was in days {
-          if where_it_was is :borrower { listed_on[at].push(lent.piece) }
+          if where_it_was is :borrower { listed_on[at].push(piece) }
         }
 
         expect cleo.get("/trips/{trip}/location").status() == 200
@@ -240,36 +244,26 @@ test "in every history, a trip lasts exactly until the piece leaves its borrower
 
 test "a courier who calls just as the piece leaves can't move it, or see where it went" {
   is_by_correction = each(false, true)
-  with_loan((g, cleo) => {
+  with_trip((g, cleo, _) => {
+    expect arrive(cleo, 1, mar_2).status() == 201
     replies = simulate(only: [], () => tasks.map_index(3, i => match i {
-      0 => arrive(cleo, 1, day(22))
+      0 => arrive(cleo, 1, apr_2)
       1 => cleo.get("/trips/1/location")
-      _ if is_by_correction => try_correct(g.desk, g.piece, amend: [ending(2, day(21))])
-      else => move(g.desk, g.piece, g.vault, day(21))
+      _ if is_by_correction => try_correct(g.desk, g.piece, amend: [ending(2, apr_1)])
+      else => move(g.desk, g.piece, g.vault, apr_1)
     }))
 
     expect replies[0].status() == 404 or replies[0].contains("already_there")
     expect replies[1].status() == 404 or replies[1].contains("Harbor Museum")
     expect replies[2].status() == 201
-    expect place_at(g.desk, g.piece, day(31)) == if is_by_correction { none } else { g.vault }
+    expect place_at(g.desk, g.piece, apr_3) == if is_by_correction { none } else { g.vault }
   })
 }
 
 // ## A piece that has come home from any borrower
 
-// Cleo's trip is trip 1, to Harbor Museum from March 1. The piece is in the vault from January 1,
-// which is stay 1. The scene is also given another borrower, Lake Museum.
-fn with_lake(scene: fn(Gallery, scenarios.TestClient, Int)) {
-  with_gallery(g => {
-    (id, cleo) = add_person(g.desk, "cleo", "courier")
-    _ = move(g.desk, g.piece, g.vault, day(1))
-    expect try_add_trip(g, id, mar_1, Clock.now() + 24h).int_at("id") == 1
-    scene(g, cleo, scenes.add_place(g.desk, "Lake Museum", "loan"))
-  })
-}
-
 test "coming home from another borrower ends a trip, and undoing that reopens it" {
-  with_lake((g, cleo, lake) => {
+  with_trip((g, cleo, lake) => {
     _ = move(g.desk, g.piece, lake, mar_2)
     expect cleo.get("/trips/1/location").text_at("place") == "Lake Museum"
 
@@ -287,7 +281,7 @@ test "coming home from another borrower ends a trip, and undoing that reopens it
 }
 
 test "correcting a finished loan to another borrower doesn't reopen its trip" {
-  with_lake((g, cleo, lake) => {
+  with_trip((g, cleo, lake) => {
     expect arrive(cleo, 1, mar_2).status() == 201
     _ = move(g.desk, g.piece, g.vault, apr_1)
     expect_no_access(cleo, 1)
@@ -301,7 +295,7 @@ test "correcting a finished loan to another borrower doesn't reopen its trip" {
 }
 
 test "a courier can bring a piece on from another borrower" {
-  with_lake((g, cleo, lake) => {
+  with_trip((g, cleo, lake) => {
     _ = move(g.desk, g.piece, lake, feb_1)
     expect try_correct(g.desk, g.piece, amend: [ending(2, mar_2)]).status() == 201
     expect cleo.get("/trips/1/location").body == `{"place":null,"since":null}`
@@ -312,7 +306,7 @@ test "a courier can bring a piece on from another borrower" {
 
 test "coming home ends a trip only if the piece left the borrower later than the trip's start" {
   is_later = each(false, true)
-  with_lake((g, cleo, lake) => {
+  with_trip((g, cleo, lake) => {
     _ = move(g.desk, g.piece, lake, feb_1)
     _ = move(g.desk, g.piece, g.vault, if is_later { mar_1 + 1us } else { mar_1 })
     if is_later { return expect_no_access(cleo, 1) }
@@ -325,7 +319,7 @@ test "coming home ends a trip only if the piece left the borrower later than the
 
 test "home is any place but a borrower, and a later loan doesn't bring the trip back" {
   home = each(0..3)
-  with_lake((g, cleo, lake) => {
+  with_trip((g, cleo, lake) => {
     _ = move(g.desk, g.piece, lake, mar_2)
     _ = move(g.desk, g.piece, scenes.add_place(g.desk, "Hill Museum", "loan"), mar_3)
     expect cleo.get("/trips/1/location").text_at("place") == "Hill Museum"
@@ -341,19 +335,18 @@ test "home is any place but a borrower, and a later loan doesn't bring the trip 
 test "a day away from the borrower ends a trip, and only one that starts later gives the piece back" {
   with_gallery(g => {
     (id, cleo) = add_person(g.desk, "cleo", "courier")
-    tomorrow = Clock.now() + 24h
     _ = move(g.desk, g.piece, g.vault, day(1))
-    first = try_add_trip(g, id, mar_1, tomorrow).int_at("id")
+    first = scenes.add_trip(g.desk, g.trip(id, mar_1))
     expect arrive(cleo, first, mar_2).status() == 201
     expect send_form(g.desk, form("1921.4", g.lab, apr_1, apr_2)).status() == 201
     expect_no_access(cleo, first)
     expect cleo.get("/places/{g.borrower}/contents").status() == 403
 
-    second = try_add_trip(g, id, mar_15, tomorrow)
+    second = try_add_trip(g.desk, g.trip(id, mar_15))
     expect second.status() == 201
     expect_no_access(cleo, second.int_at("id"))
 
-    third = try_add_trip(g, id, apr_2, tomorrow).int_at("id")
+    third = scenes.add_trip(g.desk, g.trip(id, apr_2))
     seen = cleo.get("/trips/{third}/location")
     expect seen.text_at("place") == "Harbor Museum" and seen.text_at("since") == "{apr_2}"
     expect scenes.listed(cleo.get("/trips"), "id") == [third]
@@ -363,7 +356,7 @@ test "a day away from the borrower ends a trip, and only one that starts later g
 test "a courier who calls just as the piece comes home can't take it away, or see its room" {
   set_time_limit(5m)
   way = each("move", "correction", "form")
-  with_lake((g, cleo, lake) => {
+  with_trip((g, cleo, lake) => {
     _ = move(g.desk, g.piece, lake, mar_2)
     expect try_correct(g.desk, g.piece, amend: [ending(2, mar_30)]).status() == 201
     replies = simulate(only: [], () => tasks.map_index(3, i => match i {
@@ -382,7 +375,7 @@ test "a courier who calls just as the piece comes home can't take it away, or se
 }
 
 test "a courier can't keep a trip open by sending a body slowly" {
-  with_lake((g, cleo, lake) => {
+  with_trip((g, cleo, lake) => {
     _ = move(g.desk, g.piece, lake, mar_2)
     slow = cleo.with_slow_body(10s)
     statuses = tasks.map_index(4, i => match i {

@@ -4,7 +4,7 @@ import time
 import server/scenarios { Reply, TestClient, anonymous }
 import ./dates { day, mar_1, mar_2, mar_3 }
 import ./paperwork { form, send_form, try_correct }
-import ./scenes { Gallery, arrive, move, pieces_in, place_at, with_gallery }
+import ./scenes { Gallery, SentTrip, arrive, move, pieces_in, place_at, with_gallery }
 
 with scenarios
 with Keys, KeyChecks = scenes.fake_keys()
@@ -116,13 +116,14 @@ fn with_shipment(scene: fn(Shipment)) {
   })
 }
 
-fn Shipment.add_trip(self, courier: Str, piece: Int, to: Int, from: Moment, until: Moment) -> Int {
-  scenes.try_add_trip(Gallery { ..copy @g, piece, borrower: to }, courier, from, until).int_at("id")
+// Cleo's trip with the piece, to Harbor Museum, from March 1 until tomorrow.
+fn Shipment.trip(self, piece_id: Int) -> SentTrip {
+  SentTrip { ..@g.trip(@cleo_id, mar_1), piece_id }
 }
 
-// Gives Cleo a trip from March 1 until tomorrow, and returns its id.
+// Gives Cleo such a trip to this borrower, and returns its id.
 fn Shipment.send(self, piece: Int, to: Int) -> Int {
-  @add_trip(@cleo_id, piece, to, mar_1, Clock.now() + 24h)
+  scenes.add_trip(@g.desk, SentTrip { ..@trip(piece), place_id: to })
 }
 
 fn Shipment.send_all(self) -> List<Int> { [@a, @b, @c].map(piece => @send(piece, @g.borrower)) }
@@ -183,18 +184,18 @@ test "a courier can list no other place, whether or not it exists" {
 type Lapse = not_begun | ended | canceled | returned | anothers
 
 fn Shipment.add_lapsed_trip(self, piece: Int, lapse: Lapse) {
-  (harbor, now) = (@g.borrower, Clock.now())
+  (desk, trip) = (@g.desk, @trip(piece))
   match lapse {
-    :not_begun => _ = @add_trip(@cleo_id, piece, harbor, now + 1h, now + 24h)
-    :ended => _ = @add_trip(@cleo_id, piece, harbor, mar_1, now - 24h)
-    :canceled => expect @g.desk.delete("/trips/{@send(piece, harbor)}").status() == 204
+    :not_begun => _ = scenes.add_trip(desk, SentTrip { ..trip, starts_at: Clock.now() + 1h })
+    :ended => _ = scenes.add_trip(desk, SentTrip { ..trip, ends_at: Clock.now() - 24h })
+    :canceled => expect desk.delete("/trips/{scenes.add_trip(desk, trip)}").status() == 204
     :returned => {
-      _ = @send(piece, harbor)
-      expect move(@g.desk, piece, @g.vault, mar_3).status() == 201
+      _ = scenes.add_trip(desk, trip)
+      expect move(desk, piece, @g.vault, mar_3).status() == 201
     }
     :anothers => {
-      (carl_id, _) = scenes.add_person(@g.desk, "carl", "courier")
-      _ = @add_trip(carl_id, piece, harbor, mar_1, now + 24h)
+      (carl_id, _) = scenes.add_person(desk, "carl", "courier")
+      _ = scenes.add_trip(desk, SentTrip { ..trip, courier_id: carl_id })
     }
   }
 }
@@ -258,7 +259,7 @@ test "a courier's query is checked, and the registrars' other routes stay closed
 test "a registrar who's on a trip still lists every piece in every place" {
   with_shipment(s => {
     (rita_id, rita) = scenes.add_person(s.g.desk, "rita", "registrar")
-    _ = s.add_trip(rita_id, s.a, s.g.borrower, mar_1, Clock.now() + 24h)
+    _ = scenes.add_trip(s.g.desk, SentTrip { ..s.trip(s.a), courier_id: rita_id })
     for piece in [s.a, s.b] { _ = move(s.g.desk, piece, s.g.borrower, mar_2) }
     expect pieces_in(rita, s.g.borrower, mar_2) == [s.a, s.b]
     expect pieces_in(rita, s.g.vault, mar_2) == [s.c]
