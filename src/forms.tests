@@ -4,11 +4,11 @@ import tasks
 import server/scenarios { Reply, TestClient, anonymous }
 import server/test_db
 import ./dates {
-  day, jan_1, feb_1, feb_10, mar_1, mar_3, mar_4, mar_5, apr_1, apr_3, apr_5, jun_1, jun_2, jul_1,
-  jul_2, jul_3,
+  jan_1, feb_1, feb_10, mar_1, mar_3, mar_4, mar_5, apr_1, apr_3, apr_5, jun_1, jun_2, jul_1, jul_2,
+  jul_3,
 }
 import ./paperwork { SentForm, SentStay, ending, form, send_form, try_correct }
-import ./scenes { Gallery, arrive, everything_stored, move, place_at }
+import ./scenes { Gallery, everything_stored, move, place_at }
 
 with scenarios
 with Keys, KeyChecks = scenes.fake_keys()
@@ -29,14 +29,6 @@ fn Gallery.add_usual(self, number: Str) -> Int {
   expect @desk.post("/pieces/{piece}/moves", body).status() == 201
   expect move(@desk, piece, @hall, jun_1).status() == 201
   piece
-}
-
-data Shown { place_id: Int, arrived_at: Moment, left_at: Moment? }
-data ShownPage is Json { items: List<Shown> }
-
-fn Gallery.stays_of(self, piece: Int) -> List<(Int, Moment, Moment?)> {
-  page = json.decode<ShownPage>(@desk.get("/pieces/{piece}/stays").body)
-  page.items.map(stay => (stay.place_id, stay.arrived_at, stay.left_at))
 }
 
 // Returns a refusal's pieces, as in "A crosses_move, X no_such_piece".
@@ -198,17 +190,13 @@ test "a form that doesn't fit lists every piece in its way, and changes none" {
   })
 }
 
-test "only a registrar can send a form, and one that takes a piece from its borrower ends the trip" {
+test "only a registrar can send a form" {
   with_rita((g, rita) => {
     (id, cleo) = scenes.add_person(g.desk, "cleo", "courier")
-    _ = move(g.desk, g.piece, g.borrower, day(12))
-    trip = scenes.add_trip(g.desk, g.trip(id, day(11)))
-
-    sent = form("1921.4", g.vault, day(21))
-    expect send_form(anonymous(), sent).status() == 401 and send_form(cleo, sent).status() == 403
-    expect cleo.get("/trips/{trip}/location").status() == 200
-    expect send_form(rita, sent).status() == 201
-    expect cleo.get("/trips/{trip}/location").status() == 404
+    _ = scenes.add_trip(g.desk, g.trip(id, mar_1))
+    sent = form("1921.4", g.borrower, mar_3)
+    statuses = [anonymous(), cleo, rita].map(client => send_form(client, sent).status())
+    expect statuses == [401, 403, 201]
   })
 }
 
@@ -357,25 +345,6 @@ test "a form, a move and a correction of the same stays take turns" {
     expect counts()
       == if statuses[0] == 201 { [["4", "2"], ["4", "1"]] } else { [["2", "1"], ["3", "0"]] }
     expect g.desk.get("/pieces/{a}/stays").text_at("items.1.note") == "Torn"
-  })
-}
-
-test "an arrival that's sent with the form for the piece's return can't take it back" {
-  set_time_limit(5m)
-  with_rita((g, rita) => {
-    (id, cleo) = scenes.add_person(g.desk, "cleo", "courier")
-    _ = move(g.desk, g.piece, g.borrower, day(12))
-    trip = scenes.add_trip(g.desk, g.trip(id, day(11)))
-    statuses = simulate(only: [], () => tasks.map_index(2, i => {
-      if i == 0 {
-        return send_form(rita, form("1921.4", g.vault, day(21))).status()
-      }
-
-      arrive(cleo, trip, day(22)).status()
-    }))
-
-    expect statuses == [201, 404] or statuses == [201, 409]
-    expect g.stays_of(g.piece) == [(g.borrower, day(12), day(21)), (g.vault, day(21), none)]
   })
 }
 

@@ -87,6 +87,14 @@ pub fn pieces_in(client: TestClient, place: Int, at: Moment) -> List<Int> {
   listed(client.get("/places/{place}/contents?at={at}"), "piece_id")
 }
 
+data Shown { place_id: Int, arrived_at: Moment, left_at: Moment? }
+data ShownPage is Json { items: List<Shown> }
+
+pub fn Gallery.stays_of(self, piece: Int) -> List<(Int, Moment, Moment?)> {
+  page = json.decode<ShownPage>(@desk.get("/pieces/{piece}/stays").body)
+  page.items.map(stay => (stay.place_id, stay.arrived_at, stay.left_at))
+}
+
 // Returns one field of each of a page's items.
 pub fn listed(page: Reply, field: Str) -> List<Int> {
   List.filled_by(page.int_at("items.size"), i => page.int_at("items.{i}.{field}"))
@@ -137,6 +145,11 @@ pub fn add_trip(client: TestClient, trip: SentTrip) -> Int {
 
 pub fn arrive(courier: TestClient, trip: Int, at: Moment) -> Reply {
   courier.post("/trips/{trip}/arrival", json.object().put("at", at).finish())
+}
+
+pub fn expect_no_access(courier: TestClient, trip: Int) {
+  expect courier.get("/trips/{trip}/location").status() == 404
+  expect courier.post("/trips/{trip}/arrival", `{}`).status() == 404
 }
 
 pub fn everything_stored() -> List<List<Text?>> {
