@@ -4,38 +4,123 @@ import sql
 import server/scenarios
 import ./dates { day, feb_1 }
 import ./paperwork { SentCorrection, SentForm, SentStay, addition, form, send_form, try_correct }
-import ./scenes { log_in, move, try_add_piece, try_add_place, with_server }
+import ./pieces
+import ./places
+import ./scenes { everything_stored, log_in, move, try_add_piece, try_add_place, with_server }
 
 with scenarios
 with Keys, KeyChecks = scenes.fake_keys()
 
+fn expect_refused(reply: scenarios.Reply, field: Str) {
+  expect reply.status() == 400 and reply.text_at("field") == field
+}
+
+// ## A new accession number or place name
+// These lists are written out, so that the tests don't rely on the tables that the code uses.
+
 // Unicode's White_Space characters.
-pub const white_space =
-  "\t\n\u{b}\u{c}\r \u{85}\u{a0}\u{1680}\u{2000}\u{2001}\u{2002}\u{2003}\u{2004}"
-    + "\u{2005}\u{2006}\u{2007}\u{2008}\u{2009}\u{200a}\u{2028}\u{2029}\u{202f}\u{205f}\u{3000}"
+const white_space = "\t\n\u{b}\u{c}\r \u{85}\u{a0}\u{1680}\u{2000}\u{2001}\u{2002}\u{2003}\u{2004}"
+  + "\u{2005}\u{2006}\u{2007}\u{2008}\u{2009}\u{200a}\u{2028}\u{2029}\u{202f}\u{205f}\u{3000}"
+
+// Unicode's Cc, and then its Default_Ignorable_Code_Point.
+fn is_listed_as_invisible(c: Char) -> Bool {
+  match Int(c) {
+    0..=0x1f | 0x7f..=0x9f => true
+    0xad | 0x34f | 0x61c | 0x115f..=0x1160 | 0x17b4..=0x17b5 | 0x180b..=0x180f => true
+    0x200b..=0x200f | 0x202a..=0x202e | 0x2060..=0x206f | 0x3164 | 0xfe00..=0xfe0f => true
+    0xfeff | 0xffa0 | 0xfff0..=0xfff8 | 0x1bca0..=0x1bca3 | 0x1d173..=0x1d17a => true
+    0xe0000..=0xe0fff => true
+    else => false
+  }
+}
+
+test "a stray space or an invisible character doesn't make a second piece or place" {
+  scenes.with_gallery(g => {
+    for number in ["1921.4 ", "1921.4\u{200b}", "\u{feff}1921.4", "1921.\u{ad}4", "1921.\t4"] {
+      expect_refused(try_add_piece(g.desk, number), "accession_number")
+    }
+
+    for name in ["\u{a0}Vault", "Vault\u{200e}"] {
+      expect_refused(try_add_place(g.desk, name), "name")
+    }
+
+    expect try_add_place(g.desk, "Va\u{200c}ult").status() == 201
+    expect try_add_piece(g.desk, "1921.4 a").status() == 201
+  })
+}
+
+test "letters that only look alike make two pieces" {
+  scenes.with_gallery(g => {
+    for number in ["1921.4a", "1921.4\u{430}"] {
+      expect try_add_piece(g.desk, number).status() == 201
+    }
+  })
+}
 
 test "a name that has to be unique may have white space inside it, and none at an end" {
   (path, field, other, value) =
     each(("/pieces", "accession_number", "title", " Study "), ("/places", "name", "kind", "lab"))
   with_server(() => {
     admin = log_in("admin")
+    var accepted = 0
     for space in white_space.chars {
       for name in ["{space}A1", "A1{space}", "{space}A1{space}", "{space}"] {
         reply = admin.post(path, json.object().put(field, name).put(other, value).finish())
         expect reply.status() == 400 and reply.text_at("field") == field
       }
 
+      // A tab or a line break is also a control, which no accession number may have.
       inside = json.object().put(field, "A{space}1").put(other, value).finish()
       if path == "/pieces" and is_listed_as_invisible(space) {
         expect_refused(admin.post(path, inside), field)
       } else {
         expect admin.post(path, inside).text_at(field) == "A{space}1"
+        accepted += 1
       }
     }
 
-    expect admin.get(path).int_at("items.size") == if path == "/pieces" { 19 } else { 25 }
+    expect admin.get(path).int_at("items.size") == accepted
   })
 }
+
+test "a new accession number may have any character that can be seen, and no other" {
+  set_time_limit(5m)
+  for code in 0..=0x10ffff {
+    c = Char.of(u32(code)) else continue
+    is_visible = not is_listed_as_invisible(c)
+    expect pieces.accepts_number("1921.{c}4") == is_visible
+
+    may_be_at_end = is_visible and not white_space.contains("{c}")
+    for number in ["{c}1921.4", "1921.4{c}"] {
+      expect pieces.accepts_number(number) == may_be_at_end
+    }
+  }
+}
+
+test "a new place's name may begin and end with any character that can be seen, and no other" {
+  set_time_limit(5m)
+  for code in 0..=0x10ffff {
+    c = Char.of(u32(code)) else continue
+    expect places.accepts_name("Va{c}ult") == (code != 0)
+
+    may_be_at_end = not is_listed_as_invisible(c) and not white_space.contains("{c}")
+    for name in ["{c}Vault", "Vault{c}", "{c}"] {
+      expect places.accepts_name(name) == may_be_at_end
+    }
+  }
+}
+
+test "a name that has to be unique has up to 500 characters, like any other" {
+  with_server(() => {
+    admin = log_in("admin")
+    for (size, status) in [(500, 201), (501, 400)] {
+      body = json.object().put("name", "é".repeat(size)).put("kind", "lab").finish()
+      expect admin.post("/places", body).status() == status
+    }
+  })
+}
+
+// ## A stored name that would now be refused
 
 const spaced_names: Sql = """
   insert into place (name, kind) values (' Harbor Museum', 'loan');
@@ -50,55 +135,6 @@ test "a stored name with a space at an end works as any other" {
     expect desk.get("/pieces/2/location").text_at("place.name") == " Harbor Museum"
     for path in ["/places/1/contents", "/moves"] {
       expect desk.get(path).text_at("items.0.accession_number") == "1921.4 "
-    }
-  })
-}
-
-test "a name that has to be unique has up to 500 characters, like any other" {
-  with_server(() => {
-    admin = log_in("admin")
-    for (size, status) in [(500, 201), (501, 400)] {
-      body = json.object().put("name", "é".repeat(size)).put("kind", "lab").finish()
-      expect admin.post("/places", body).status() == status
-    }
-  })
-}
-
-// ## Invisible characters
-
-// Unicode's Cc, and then its Default_Ignorable_Code_Point. They're written out, so that the tests
-// don't rely on the tables that the code uses.
-pub fn is_listed_as_invisible(c: Char) -> Bool {
-  match Int(c) {
-    0..=0x1f | 0x7f..=0x9f => true
-    0xad | 0x34f | 0x61c | 0x115f..=0x1160 | 0x17b4..=0x17b5 | 0x180b..=0x180f => true
-    0x200b..=0x200f | 0x202a..=0x202e | 0x2060..=0x206f | 0x3164 | 0xfe00..=0xfe0f => true
-    0xfeff | 0xffa0 | 0xfff0..=0xfff8 | 0x1bca0..=0x1bca3 | 0x1d173..=0x1d17a => true
-    0xe0000..=0xe0fff => true
-    else => false
-  }
-}
-
-fn expect_refused(reply: scenarios.Reply, field: Str) {
-  expect reply.status() == 400 and reply.text_at("field") == field
-}
-
-test "an invisible character doesn't make a second piece or place" {
-  scenes.with_gallery(g => {
-    for number in ["1921.4\u{200b}", "\u{feff}1921.4", "1921.\u{ad}4", "1921.\t4"] {
-      expect_refused(try_add_piece(g.desk, number), "accession_number")
-    }
-
-    expect_refused(try_add_place(g.desk, "Vault\u{200e}"), "name")
-    expect try_add_place(g.desk, "Va\u{200c}ult").status() == 201
-    expect try_add_piece(g.desk, "1921.4 a").status() == 201
-  })
-}
-
-test "letters that only look alike make two pieces" {
-  scenes.with_gallery(g => {
-    for number in ["1921.4a", "1921.4\u{430}"] {
-      expect try_add_piece(g.desk, number).status() == 201
     }
   })
 }
@@ -198,6 +234,7 @@ test "a NUL in any text of any change to a history gets 400 and its field" {
     (path, body, text_count) = changes[which]
     texts = texts_in(json.parse(body).root())
     expect texts.size == text_count
+    stored = everything_stored()
     for (field, text) in texts {
       for spoiled in ["\u{0}{text}", "{text[..1]}\u{0}{text[1..]}", "{text}\u{0}"] {
         expect_refused(
@@ -207,6 +244,7 @@ test "a NUL in any text of any change to a history gets 400 and its field" {
       }
     }
 
+    expect everything_stored() == stored
     expect g.desk.post(path, body).status() == if fits { 201 } else { 409 }
   })
 }

@@ -259,18 +259,6 @@ test "accession numbers are matched exactly" {
   })
 }
 
-test "a text with a NUL gets 400, as in a correction" {
-  with_rita((g, rita) => {
-    _ = g.add_usual("A")
-    (good, stored) = (form("A", g.lab, mar_3), everything_stored())
-    expect try_correct(rita, 2, remove: [1], reason: "Form\u{0}").status() == 400
-    expect send_form(rita, form("A\u{0}", g.lab, mar_3)).status() == 400
-    expect send_form(rita, SentForm { ..copy good, note: "\u{0}" }).status() == 400
-    expect send_form(rita, SentForm { ..copy good, reason: "Form\u{0}" }).status() == 400
-    expect everything_stored() == stored
-  })
-}
-
 // ## Races and failures
 
 // Returns how many stays and how many corrections each piece has, apart from the gallery's own.

@@ -26,27 +26,7 @@ test "places are listed a page at a time" {
   })
 }
 
-test "a stray space doesn't make a second place" {
-  with_server(() => {
-    admin = log_in("admin")
-    _ = scenes.add_place(admin, "Vault")
-    twin = admin.post("/places", `{"name":"\u00a0Vault","kind":"storage"}`)
-    expect twin.status() == 400 and twin.text_at("field") == "name"
-    expect admin.post("/places", `{"name":"East Hall","kind":"gallery"}`).status() == 201
-  })
-}
-
-fn accepts_name(name: Str) -> Bool {
+// Reads the name as its route does, but without a server, so fields.tests can try millions.
+pub fn accepts_name(name: Str) -> Bool {
   json.try_decode<NewPlace>(json.object().put("name", name).put("kind", "lab").finish()) is not none
-}
-
-test "a new place's name may begin and end with any character that can be seen, and no other" {
-  set_time_limit(5m)
-  for code in 0..=0x10ffff {
-    c = Char.of(u32(code)) else continue
-    expect accepts_name("Va{c}ult") == (code != 0)
-
-    may_be_at_end = not fields.is_listed_as_invisible(c) and not fields.white_space.contains("{c}")
-    for name in ["{c}Vault", "Vault{c}", "{c}"] { expect accepts_name(name) == may_be_at_end }
-  }
 }
