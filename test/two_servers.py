@@ -1,7 +1,11 @@
 #!/usr/bin/env python3
-# Runs two copies of the built server on one database. They race to disable admins and to change the
-# same pieces, are killed, and are sent the largest forms and corrections that fit in a request,
-# which are then read back.
+# Runs two copies of the built server on one database, and checks that:
+# - When two admins disable each other at once, one remains.
+# - Moves, corrections and forms that race for the same pieces take turns.
+# - A courier's arrival that races a piece's return can't take the piece back.
+# - A body that its route doesn't take is refused, whole or in chunks.
+# - Sessions and histories outlast a kill, and a form that's cut off is entered whole or not at all.
+# - The largest forms and corrections that fit in a request are saved, and can be read back.
 import http.client
 import json
 import os
@@ -79,8 +83,9 @@ def add_piece(number):
     return must("/pieces", {"accession_number": number, "title": "Untitled"})["id"]
 
 
-def race(rooms):
-    """Returns each piece's stays, after eight desks have fought over them."""
+def racing_changes_never_overlap(rooms):
+    """Eight desks change three pieces at once. Each change that's accepted adds one stay, no stays
+    overlap, and searches by place agree. Returns each piece's stays."""
     pieces = [add_piece(f"race {n}") for n in range(3)]
 
     def send(n):
@@ -117,7 +122,7 @@ def race(rooms):
     return histories
 
 
-def feud():
+def one_of_two_admins_remains():
     """Two admins disable each other at once, each through their own server."""
     def log_in(name):
         return must("/login", {"name": name, "password": PASSWORD})
@@ -136,7 +141,7 @@ def feud():
             loser.update(log_in(loser["name"]))
 
 
-def returns(vault):
+def courier_cannot_undo_a_return(vault):
     """A courier keeps sending an arrival to one server, while the other records the return."""
     courier = must("/accounts")["items"][0]["id"]
     borrower = must("/places", {"name": "Harbor Museum", "kind": "loan"})["id"]
@@ -153,7 +158,7 @@ def returns(vault):
             assert must(f"/pieces/{piece}/location")["place"]["id"] == vault
 
 
-def unwanted_bodies(room):
+def unwanted_bodies_are_refused(room):
     """Sends the largest bodies to routes that take none, whole and in chunks."""
     space = b" " * (MAX_BODY - 7)
     bodies = [(b"", 200), (b"{     %s}" % space, 200), (b'{%s"x":1}' % space, 400)]
@@ -166,7 +171,7 @@ def unwanted_bodies(room):
                 connection.close()
 
 
-def long_history(rooms):
+def long_history_can_be_changed(rooms):
     """Gives one piece about 10,000 stays, which is a move a day for 27 years."""
     piece, count = add_piece("restless"), 0
     while count < 10_000:
@@ -189,7 +194,7 @@ def long_history(rooms):
     assert len(every_item(f"/pieces/{piece}/corrections")[-1]["stays"]["before"]) == count
 
 
-def large_records(rooms):
+def large_records_are_read_back(rooms):
     """Corrects a hundred stays that have the longest notes, until their records come to 100 MB."""
     piece, ids, made = add_piece("much annotated"), [], []
     for n in range(100):
@@ -225,7 +230,7 @@ def visitors(lab, begins):
     return sorted(piece["accession_number"] for piece in present)
 
 
-def large_forms(numbers, lab):
+def largest_forms_are_entered(numbers, lab):
     began = time.monotonic()
     assert len(must("/forms", visit(numbers, lab, 10))["corrections"]) == 200
     assert time.monotonic() - began < 3
@@ -239,7 +244,7 @@ def large_forms(numbers, lab):
     assert status == 409 and [piece["accession_number"] for piece in reply["pieces"]] == numbers
 
 
-def racing_forms(numbers, lab):
+def racing_forms_are_entered_once(numbers, lab):
     """Three forms are each sent to both servers at once, with their pieces shuffled."""
     def send(n):
         shuffled = random.Random(n).sample(numbers, len(numbers))
@@ -253,7 +258,7 @@ def racing_forms(numbers, lab):
         assert visitors(lab, 30 + n) == numbers and visitors(lab, 31 + n) == []
 
 
-def killed_forms(numbers, lab):
+def killed_forms_are_all_or_nothing(numbers, lab):
     """Kills the server at several points in a form. Sending it again then finds all of it or none."""
     for n, delay in enumerate([0.05, 0.1, 0.2, 0.3, 0.5]):
         form = visit(numbers, lab, 50 + 2 * n)
@@ -271,12 +276,12 @@ def killed_forms(numbers, lab):
 try:
     start(PORTS[0])
     start(PORTS[1], admin="second")
-    feud()
+    one_of_two_admins_remains()
     token = must("/login", {"name": "admin", "password": PASSWORD})["token"]
     rooms = [must("/places", {"name": f"Room {n}", "kind": "gallery"})["id"] for n in range(3)]
-    histories = race(rooms)
-    returns(rooms[0])
-    unwanted_bodies(rooms[0])
+    histories = racing_changes_never_overlap(rooms)
+    courier_cannot_undo_a_return(rooms[0])
+    unwanted_bodies_are_refused(rooms[0])
 
     # The session and the histories outlast both servers.
     kill_all()
@@ -284,14 +289,14 @@ try:
     for piece, stays in histories.items():
         assert every_item(f"/pieces/{piece}/stays") == stays
 
-    long_history(rooms)
-    large_records(rooms)
+    long_history_can_be_changed(rooms)
+    large_records_are_read_back(rooms)
 
     start(PORTS[1])
     numbers = stock(rooms)
     lab = must("/places", {"name": "Lab", "kind": "lab"})["id"]
-    large_forms(numbers, lab)
-    racing_forms(numbers, lab)
-    killed_forms(numbers, lab)
+    largest_forms_are_entered(numbers, lab)
+    racing_forms_are_entered_once(numbers, lab)
+    killed_forms_are_all_or_nothing(numbers, lab)
 finally:
     kill_all()
