@@ -2,11 +2,11 @@
 import filters { Filter }
 import json { Json }
 import sql { Row }
-import server/db { Page, Tx }
+import server/db { Page, PageRequest, Tx }
 import server/db_query { column }
 import server/http
 import server/verbs { Verbs }
-import ./access { Registrar, Stays }
+import ./access { Registrar }
 import ./any_case
 import ./fields { Instant, Paging, Sought }
 import ./stays { StayView }
@@ -32,40 +32,53 @@ data Move is Row {
 
 Move is Json { writes_null = true }
 
-data TimedMove is Row { move: Move, at_micros: Int }
+// ## The stays to search
 
-// Narrows the stays to those that have the text in one of their names.
-fn by_person(stays: sql.Rows<Stays>, text: Str) -> sql.Rows<StayView> {
-  // One character more than a name can have already finds nothing, and a long pattern is slow.
-  chars = text.char_list().first_items(fields.max_name_chars + 1)
-  (outline, regex) = (any_case.outline(chars), any_case.regex(chars))
+// A search is ordered and filtered by `at`. That always equals the stay's `arrived_at`, but how
+// it's written decides which index Postgres can use.
+data Candidate is Row { stay: StayView, at: Moment }
 
-  // Adding nothing to `arrived_at` keeps Postgres from reading them in order of time. For someone
-  // who left long ago, that takes several times as long as reading the whole table and sorting.
-  """
-    select id, piece_id, place_id, arrived_at + interval '0' as arrived_at, left_at,
-      moved_by, recorded_by, note
-    from {stays} stay
-    where ((lower(moved_by collate "C") like {outline} and moved_by ~ {regex})
-      or (lower(recorded_by collate "C") like {outline} and recorded_by ~ {regex}))
-    """
+fn every_candidate(registrar: Registrar) -> sql.Rows<Candidate> {
+  "select *, arrived_at as at from {access.stays(registrar)}"
 }
 
 // Returns the stays that began with a move to or from the place, or all of them if none is given.
-fn stays_for(registrar: Registrar, place_id: Int?) -> sql.Rows<StayView> {
-  id = place_id else return "select * from {access.stays(registrar)}"
+fn by_place(registrar: Registrar, place_id: Int?) -> sql.Rows<Candidate> {
+  id = place_id else return every_candidate(registrar)
 
-  // The id and the time come from move_place, so that its index can find where a page begins.
+  // `id` and `at` come from move_place, so that its index can find where a page begins.
   """
-    select stay_id as id, piece_id, stay.place_id, move_place.arrived_at, left_at,
-      moved_by, recorded_by, note
+    select stay_id as id, piece_id, stay.place_id, stay.arrived_at, left_at,
+      moved_by, recorded_by, note, move_place.arrived_at as at
     from {access.move_places(registrar)} move_place
     join {access.stays(registrar)} stay on stay.id = move_place.stay_id
     where move_place.place_id = {id}
     """
 }
 
-fn moves_table(registrar: Registrar, stays: sql.Rows<StayView>) -> db_query.Table {
+// Narrows the stays to those that have the text in one of their names.
+fn by_person(stays: sql.Rows<Candidate>, text: Str) -> sql.Rows<Candidate> {
+  // One character more than a name can have already finds nothing, and a long pattern is slow.
+  chars = text.char_list().first_items(fields.max_name_chars + 1)
+  (outline, regex) = (any_case.outline(chars), any_case.regex(chars))
+
+  // Adding nothing to the time keeps Postgres from reading the stays in its order. For someone who
+  // left long ago, that takes several times as long as reading the whole table and sorting. It's
+  // the stay's own time, or Postgres could sort all of a place's moves before it read their names.
+  """
+    select id, piece_id, place_id, arrived_at, left_at,
+      moved_by, recorded_by, note, arrived_at + interval '0' as at
+    from {stays} stay
+    where ((lower(moved_by collate "C") like {outline} and moved_by ~ {regex})
+      or (lower(recorded_by collate "C") like {outline} and recorded_by ~ {regex}))
+    """
+}
+
+// ## The moves that began them
+
+data TimedMove is Row { move: Move, at_micros: Int }
+
+fn moves_table(registrar: Registrar, stays: sql.Rows<Candidate>) -> db_query.Table {
   // Postgres runs these subqueries only for the moves on the page, which it wouldn't for a join.
   every_stay = access.stays(registrar)
   rows: sql.Rows<TimedMove> = """
@@ -76,8 +89,8 @@ fn moves_table(registrar: Registrar, stays: sql.Rows<StayView>) -> db_query.Tabl
       (select earlier.left_at from {every_stay} earlier
         where earlier.piece_id = stay.piece_id and earlier.arrived_at < stay.arrived_at
         order by earlier.arrived_at desc limit 1) as left_at,
-      stay.place_id as to_place_id, stay.arrived_at as at, stay.moved_by, stay.recorded_by, stay.note,
-      (extract(epoch from stay.arrived_at) * 1000000)::bigint as at_micros
+      stay.place_id as to_place_id, stay.at, stay.moved_by, stay.recorded_by, stay.note,
+      (extract(epoch from stay.at) * 1000000)::bigint as at_micros
     from {stays} stay
     join {access.pieces(registrar)} piece on piece.id = stay.piece_id
     """
@@ -100,6 +113,8 @@ fn moves_table(registrar: Registrar, stays: sql.Rows<StayView>) -> db_query.Tabl
     rule: filters.everything(),
   )
 }
+
+// ## Answering a search
 
 // A move has to match all of the fields that are given. A blank one is refused.
 data Search {
@@ -126,35 +141,57 @@ fn Search.filter(self) -> Filter {
   :all_of(terms)
 }
 
-fn Search.among(self, registrar: Registrar, stays: sql.Rows<StayView>) -> db_query.Query {
+fn Search.among(self, registrar: Registrar, stays: sql.Rows<Candidate>) -> db_query.Query {
   newest_first = filters.parse_sort("-at,-id")
   db_query.build("moves", @filter(), newest_first, _ => moves_table(registrar, stays))
+}
+
+fn search_moves(registrar: Registrar, edit tx: Tx, search: Search, paging: Paging) -> Page<Move> {
+  wanted = paging.page()
+  person = search.person else return search.page_by_index<Move>(registrar, edit tx, wanted)
+
+  // No index finds part of a name.
+  search.page_from_first_look(registrar, edit tx, person, wanted)
+    else search.page_from_full_scan(registrar, edit tx, person, wanted)
+}
+
+// This ignores `person`. An index serves each of the other fields.
+fn Search.page_by_index<R: Row + Owned>(
+  self,
+  registrar: Registrar,
+  edit tx: Tx,
+  wanted: PageRequest,
+) -> Page<R> {
+  @among(registrar, by_place(registrar, @place_id)).page_in<R>(edit tx, wanted)
 }
 
 const first_look_moves = 5_000
 
 data Listed is Row { id: Int }
 
-fn search_moves(registrar: Registrar, edit tx: Tx, search: Search, paging: Paging) -> Page<Move> {
-  wanted = paging.page()
-  by_anyone = search.among(registrar, stays_for(registrar, search.place_id))
-  person = search.person else return by_anyone.page_in<Move>(edit tx, wanted)
+// A busy person's page is among the next few thousand moves, so this reads only those. It returns
+// none if the rest could change the page.
+fn Search.page_from_first_look(
+  self,
+  registrar: Registrar,
+  edit tx: Tx,
+  person: Str,
+  wanted: PageRequest,
+) -> Page<Move>? {
+  first_look = PageRequest { after: wanted.after, limit: first_look_moves }
+  nearest = @page_by_index<Listed>(registrar, edit tx, first_look)
+  near = every_candidate(registrar).where("id = any({nearest.items.map(each => each.id)})")
+  found = @among(registrar, by_person(near, person)).page_in<Move>(edit tx, wanted)
+  if found.next is not none or nearest.next is none { found } else { none }
+}
 
-  // No index finds part of a name. A busy person's page is among the next few thousand moves, so
-  // look there before reading them all.
-  first_look = db.PageRequest { after: wanted.after, limit: first_look_moves }
-  nearest = by_anyone.page_in<Listed>(edit tx, first_look)
-  near = access.stays(registrar).where("id = any({nearest.items.map(each => each.id)})")
-  found = search.among(registrar, by_person(near, person)).page_in<Move>(edit tx, wanted)
-  if found.next is not none or nearest.next is none { return found }
-
-  // With `stays_for`, Postgres could sort all of a place's moves, and then read each one's names.
-  var stays = access.stays(registrar)
-  if search.place_id is some(id) {
-    stays = stays.where(
-      "id in (select visit.stay_id from {access.move_places(registrar)} visit where visit.place_id = {id})"
-    )
-  }
-
-  search.among(registrar, by_person(stays, person)).page_in<Move>(edit tx, wanted)
+fn Search.page_from_full_scan(
+  self,
+  registrar: Registrar,
+  edit tx: Tx,
+  person: Str,
+  wanted: PageRequest,
+) -> Page<Move> {
+  stays = by_person(by_place(registrar, @place_id), person)
+  @among(registrar, stays).page_in<Move>(edit tx, wanted)
 }
