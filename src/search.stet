@@ -78,19 +78,21 @@ fn by_person(stays: sql.Rows<Candidate>, text: Str) -> sql.Rows<Candidate> {
 
 data TimedMove is Row { move: Move, at_micros: Int }
 
+// Of the rows called `earlier`, this picks the piece's last one before `stay`, even across a gap.
+const just_before_stay: Sql = """
+  earlier.piece_id = stay.piece_id and earlier.arrived_at < stay.at
+  order by earlier.arrived_at desc limit 1
+  """
+
 fn moves_table(registrar: Registrar, stays: sql.Rows<Candidate>) -> db_query.Table {
   // Postgres runs these subqueries only for the moves on the page, which it wouldn't for a join.
   every_stay = access.stays(registrar)
   rows: sql.Rows<TimedMove> = """
     select stay.id, stay.piece_id, piece.accession_number, piece.title,
-      (select earlier.place_id from {every_stay} earlier
-        where earlier.piece_id = stay.piece_id and earlier.arrived_at < stay.arrived_at
-        order by earlier.arrived_at desc limit 1) as from_place_id,
-      (select earlier.left_at from {every_stay} earlier
-        where earlier.piece_id = stay.piece_id and earlier.arrived_at < stay.arrived_at
-        order by earlier.arrived_at desc limit 1) as left_at,
+      (select earlier.place_id from {every_stay} earlier where {just_before_stay}) as from_place_id,
+      (select earlier.left_at from {every_stay} earlier where {just_before_stay}) as left_at,
       stay.place_id as to_place_id, stay.at, stay.moved_by, stay.recorded_by, stay.note,
-      (extract(epoch from stay.at) * 1000000)::bigint as at_micros
+      {time_filter.arrived_at_micros} as at_micros
     from {stays} stay
     join {access.pieces(registrar)} piece on piece.id = stay.piece_id
     """

@@ -71,8 +71,8 @@ data TimedStay is Row { stay: StayView, arrived_at_micros: Int, left_at_micros: 
 fn stays_table(rows: sql.Rows<Stays>) -> db_query.Table {
   timed: sql.Rows<TimedStay> = """
     select id, piece_id, place_id, arrived_at, left_at, moved_by, recorded_by, note,
-      (extract(epoch from arrived_at) * 1000000)::bigint as arrived_at_micros,
-      (extract(epoch from left_at) * 1000000)::bigint as left_at_micros
+      {time_filter.arrived_at_micros} as arrived_at_micros,
+      {time_filter.left_at_micros} as left_at_micros
     from {rows}
     """
   db_query.table(
